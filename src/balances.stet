@@ -1,0 +1,25 @@
+// The names of balances, and the list of them that a technician writes.
+
+// A name is printed in the report, and is one segment of a path at the gateway.
+pub type BalanceId = Text where is_balance_id(it)
+
+fn is_balance_id(name: Str) -> Bool {
+  name != ""
+    and name != "."
+    and name != ".."
+    and not name.chars.any(c => c is '/' | '\\' or c.is_unsafe_to_print())
+}
+
+pub data BadName { line_number: Int }
+
+// Reads one name from each line, apart from blank lines and comments.
+pub fn parse_list(text: Str) -> List<BalanceId> {
+  var balances = List<BalanceId>()
+  for index, line in text.trim_prefix("\u{feff}").lines() {
+    name = line.trim()
+    if name.is_empty() or name.starts_with("#") { continue }
+    balances.push(BalanceId.of(name) else fail BadName { line_number: index + 1 })
+  }
+
+  balances
+}

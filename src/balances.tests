@@ -1,0 +1,13 @@
+test "names keep their order, and may be repeated" {
+  expect parse_list("B-2\nWägeraum 3\nB-2") == ["B-2", "Wägeraum 3", "B-2"]
+}
+
+test "blank lines, comments and the marks of a Windows editor are skipped" {
+  expect parse_list("\u{feff}# Room 1\r\n\r\n  B-1\t\r\n") == ["B-1"]
+  expect parse_list("").is_empty()
+}
+
+test "a name that could change a path or the terminal is refused" {
+  name = each(".", "..", "a/b", `a\b`, "a\u{1b}[2J", "a\tb")
+  expect parse_list("# Room 1\nB-1\n{name}\n") fails BadName { line_number: 3 }
+}
