@@ -2,7 +2,7 @@
 
 ## Open questions
 - **What is the gateway's real API?** SPEC.md names the steps but gives no routes or formats, so this
-  program defines its own. Only src/http_gateway.stet knows them.
+  program defines its own. Only src/gateway.stet knows them.
 - **Should tokens outlive a run?** Here they don't. Their expiry is measured on the monotonic clock,
   which means nothing to a later process, and a file of tokens would be one more place to leak them.
   So tokens are reused within a run, which can weigh the list many times.

@@ -1,0 +1,138 @@
+// The gateway's HTTP API, which README.md describes. Each call gives up once its `time_limit` has
+// passed, and sends nothing after that.
+import json { Json }
+import tasks
+import web
+import ./balances { BalanceId }
+import ./token { Token }
+
+const poll_interval = 500ms
+
+pub type Gateway { url: Url, api: web.Client }
+
+// Problems are printed, so none of them holds text from a reply, which might quote a token.
+pub type Problem =
+  | too_slow
+  | unknown_balance
+  | refused
+  | bad_status(u16)
+  | bad_reply
+  | not_reached(LogLine)
+  | connection_lost
+
+// Fails if tokens can't safely be sent to this URL, so that nobody confirms a pairing in vain.
+pub fn at(url: Url) -> Gateway {
+  sample = Token.seal("sample") else panic("a plain word is a valid token")
+  _ = sample.as_bearer(url)
+  Gateway { url, api: web.Client { site: web.site(url) } }
+}
+
+// ## The steps of pairing
+
+pub type Challenge = distinct Text
+pub type Code = distinct Text
+pub data Grant { token: Token, lifetime: Duration }
+
+data StepRequest is Json { challenge: Text? = none, code: Text? = none }
+data ChallengeReply is Json { challenge: Text }
+data CodeReply is Json { code: Text }
+data TokenReply is Json { token: Text, lifetime_seconds: Seconds }
+type Seconds = Int where it >= 0
+
+pub fn Gateway.request_challenge(self, balance: BalanceId, time_limit: Duration) -> Challenge {
+  response = @post("/balances/{balance}/challenge", StepRequest {}, time_limit)
+  Challenge(decode<ChallengeReply>(response).challenge)
+}
+
+// The gateway responds with 202 for as long as the display is still waiting.
+pub fn Gateway.await_confirmation(
+  self,
+  balance: BalanceId,
+  challenge: Challenge,
+  time_limit: Duration,
+) {
+  due = Clock.monotonic() + time_limit
+  request = StepRequest { challenge: Text(challenge) }
+  while @post("/balances/{balance}/confirmation", request, due - Clock.monotonic()).status == 202 {
+    _ = tasks.sleep(min(poll_interval, due - Clock.monotonic()))
+  }
+}
+
+// Returns the balance's code.
+pub fn Gateway.exchange_code(
+  self,
+  balance: BalanceId,
+  challenge: Challenge,
+  ours: Code,
+  time_limit: Duration,
+) -> Code {
+  request = StepRequest { challenge: Text(challenge), code: Text(ours) }
+  Code(decode<CodeReply>(@post("/balances/{balance}/code", request, time_limit)).code)
+}
+
+pub fn Gateway.request_token(
+  self,
+  balance: BalanceId,
+  challenge: Challenge,
+  theirs: Code,
+  time_limit: Duration,
+) -> Grant {
+  request = StepRequest { challenge: Text(challenge), code: Text(theirs) }
+  reply = decode<TokenReply>(@post("/balances/{balance}/token", request, time_limit))
+  token = Token.seal(reply.token) else fail Problem.bad_reply
+  Grant { token, lifetime: Duration.from_seconds(reply.lifetime_seconds) }
+}
+
+// ## Weighing
+
+pub data Weighing is Json { grams: Grams, stable: Bool }
+
+// A weight stays as the balance wrote it, since its trailing zeros show the balance's precision.
+pub type Grams = Text where is_decimal(it)
+
+fn is_decimal(text: Str) -> Bool {
+  (whole, fraction) = text.trim_prefix("-").cut('.')
+  is_digits(whole) and is_digits(fraction else "0")
+}
+
+fn is_digits(text: Str) -> Bool { text != "" and text.bytes.all(byte => byte.is_digit()) }
+
+pub fn Gateway.weigh(self, balance: BalanceId, token: Token, time_limit: Duration) -> Weighing {
+  auth = token.as_bearer(@url) catch _ { panic("`at` checked that this URL may have tokens") }
+  api = web.Client { ..@api, auth }
+  decode<Weighing>(send(api, "/balances/{balance}/weighing", web.Request {}, time_limit))
+}
+
+// ## Requests and replies
+
+fn Gateway.post(self, path: Url, request: StepRequest, time_limit: Duration) -> web.Response {
+  body = json.encode(request)
+  send(@api, path, web.Request { method: "POST", body: :json(body) }, time_limit)
+}
+
+fn send(api: web.Client, path: Url, request: web.Request, time_limit: Duration) -> web.Response {
+  if time_limit <= 0s { fail Problem.too_slow }
+
+  match api.send(path, web.Request { ..request, timeout: time_limit }) {
+    :response(response) if response.ok() => response
+    :response(response) => fail problem_of(response.status)
+    :timed_out | :not_sent(:timed_out) | :truncated(_, :timed_out | :stalled | :out_of_time) =>
+      fail Problem.too_slow
+    :not_sent(cause) => fail Problem.not_reached(cause.reason())
+    :invalid(_) => fail Problem.not_reached("the request can't be written as HTTP")
+    :too_large(_, _) => fail Problem.bad_reply
+    :lost(_) | :truncated(_, _) | :canceled(_) => fail Problem.connection_lost
+  }
+}
+
+table problem_of(status: u16) -> Problem {
+  401 or 403        => :refused
+  404               => :unknown_balance
+  408 or 410 or 504 => :too_slow  // The gateway's own deadline passed before ours.
+  else              => :bad_status(status)
+}
+
+// A decoding error is dropped because it may quote the reply.
+fn decode<T: Json + Owned>(response: web.Response) -> T {
+  response.parse_json<T>() catch _ { fail Problem.bad_reply }
+}

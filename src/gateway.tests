@@ -1,0 +1,116 @@
+// These tests script the gateway's bytes and their timing, on a simulated network.
+import client
+import fake_net
+import test_peers { Step, response_steps, with_peers }
+
+with fake_net, Http = client.new_pool(quiet: true)
+
+// Answers each request with the next of `replies`, and returns the requests.
+fn talk(replies: [List<Step>], calls: concurrent fn(Gateway)) -> List<Text> {
+  gateway = at("http://127.0.0.1:80")
+  var requests = List<Text>()
+  run = with_peers(
+    1h,
+    [test_peers.Server { port: 80 }],
+    [],
+    (_, received) => {
+      requests.push(test_peers.read_http_message(edit received) else return [])
+      copy replies[requests.size - 1]
+    },
+    () => calls(gateway),
+  )
+  expect run.result is not none and requests.size == replies.size
+  requests
+}
+
+fn ok(body: Str) -> List<Step> { response_steps(10, 200, body) }
+
+fn any_token() -> Token { Token.seal("t0ken") else panic("the token is valid") }
+
+test "each call has the route and the body that README.md gives" {
+  replies = [
+    ok(`{"challenge":"c1"}`),
+    response_steps(10, 202, ""),
+    ok(""),
+    ok(`{"code":"theirs"}`),
+    ok(`{"token":"t0ken","lifetime_seconds":90}`),
+    ok(`{"grams":"-0.0100","stable":false}`),
+  ]
+  requests = talk(replies, gateway => {
+    challenge = gateway.request_challenge("B 1", 1s)
+    gateway.await_confirmation("B 1", challenge, 1s)
+    theirs = gateway.exchange_code("B 1", challenge, Code("ours"), 1s)
+    grant = gateway.request_token("B 1", challenge, theirs, 1s)
+    expect grant.lifetime == 90s
+    expect gateway.weigh("B 1", grant.token, 1s) == Weighing { grams: "-0.0100", stable: false }
+  })
+
+  expect requests.map(text => "{text.cut_text(" HTTP/").0} {text.cut_text("\r\n\r\n").1 else "?"}")
+    == [
+      `POST /balances/B%201/challenge {}`,
+      `POST /balances/B%201/confirmation {"challenge":"c1"}`,
+      `POST /balances/B%201/confirmation {"challenge":"c1"}`,
+      `POST /balances/B%201/code {"challenge":"c1","code":"ours"}`,
+      `POST /balances/B%201/token {"challenge":"c1","code":"theirs"}`,
+      `GET /balances/B%201/weighing `,
+    ]
+  expect requests[5].contains("authorization: Bearer t0ken\r\n")
+}
+
+fn expect_problem(reply: List<Step>, expected: Problem) {
+  _ = talk([reply], gateway => { expect gateway.weigh("B-1", any_token(), 1s) fails expected })
+}
+
+test "a status says what went wrong" {
+  (status, problem) = each(
+    (302, Problem.bad_status(302)),
+    (401, Problem.refused),
+    (403, Problem.refused),
+    (404, Problem.unknown_balance),
+    (408, Problem.too_slow),
+    (410, Problem.too_slow),
+    (500, Problem.bad_status(500)),
+    (504, Problem.too_slow),
+  )
+  expect_problem(response_steps(10, status, ""), problem)
+}
+
+test "a reply that is late, or that stalls halfway, is too slow" {
+  expect_problem(response_steps(1001, 200, `{"grams":"1","stable":true}`), :too_slow)
+  expect_problem([test_peers.send(10, "HTTP/1.1 200 OK\r\n")], :too_slow)
+  expect_problem([test_peers.send(10, "HTTP/1.1 200 OK\r\ncontent-length: 9\r\n\r\n")], :too_slow)
+}
+
+test "a connection that breaks is lost" {
+  expect_problem([Step { action: each(test_peers.Action.close, :reset) }], :connection_lost)
+}
+
+test "a weight has to be a decimal number" {
+  grams = each("", "-", "1.", ".5", "1.2.3", "--1", "1e3", "t0ken")
+  expect_problem(ok(json.object().put("grams", grams).put("stable", true).finish()), :bad_reply)
+}
+
+test "a grant needs a token that a header can carry, and a lifetime" {
+  body = each(
+    `{"token":"","lifetime_seconds":90}`,
+    `{"token":"a\r\nb","lifetime_seconds":90}`,
+    `{"token":"t0ken","lifetime_seconds":-1}`,
+    `{"token":"t0ken"}`,
+  )
+  _ = talk([ok(body)], gateway => {
+    expect gateway.request_token("B-1", Challenge("c1"), Code("theirs"), 1s) fails :bad_reply
+  })
+}
+
+test "all the polls for a confirmation share one time limit" {
+  _ = talk(List.filled(3, response_steps(10, 202, "")), gateway => {
+    start = Clock.monotonic()
+    expect gateway.await_confirmation("B-1", Challenge("c1"), 1200ms) fails :too_slow
+    expect Clock.monotonic() - start == 1200ms
+  })
+}
+
+test "tokens don't cross a network unencrypted" {
+  expect at("http://gateway.example") fails _
+  _ = at("https://gateway.example")
+}
