@@ -1,0 +1,125 @@
+// A fake gateway and its balances. It checks the client's side of the rules at every request.
+import fake_net
+import test_peers { with_peers }
+import server/scenarios { FakeResponse, PeerRequest, Peers }
+import ./gateway { Gateway }
+import ./pairing { Deadlines, Policy }
+
+// Tests pair by this policy, which is the same as the command's defaults.
+pub const policy = Policy {
+  deadlines: Deadlines { challenge: 5s, confirmation: 60s, code: 10s, token: 5s },
+  max_attempts: 3,
+  safety_margin: 10s,
+}
+
+// How the gateway treats one request. With `:late`, it does the work at once and delays its reply.
+pub type Quirk = prompt | late(Duration) | status(Int) | hang_up
+
+data Handshake { challenge: Text, next: Text }
+pub data Issued { balance: Text, expires: MonotonicTime }
+
+// `quirks` and `heard` name a request by its balance and its route, as in "B-1 code".
+pub shared data FakeLab {
+  lifetime_seconds: Int = 900,
+  quirks: Map<Text, List<Quirk>> = Map(),
+  heard: List<Text> = [],
+  handshakes: Map<Text, Handshake> = Map(),
+  tokens: Map<Text, Issued> = Map(),
+}
+
+pub FakeLab is Peers {
+  fn respond(edit self, request: PeerRequest) -> FakeResponse {
+    [_, "balances", balance, route] = request.route else panic("there's no such route")
+    name = "{balance} {route}"
+    @heard.push(name)
+    if route == "weighing" { @check_token(balance, request) }
+
+    edit quirks = @quirks.get_or_insert(name, [])
+    quirk: Quirk = if quirks.is_empty() { :prompt } else { quirks.remove(0) }
+    match quirk {
+      :prompt => @serve(balance, route, request)
+      :late(delay) => FakeResponse { ..@serve(balance, route, request), delay_ms: delay.ms() }
+      // A careless gateway quotes the token in its errors.
+      :status(status) => FakeResponse { status, body: request.header("authorization") else "" }
+      :hang_up => FakeResponse { status: 0 }
+    }
+  }
+}
+
+fn FakeLab.check_token(self, balance: Str, request: PeerRequest) {
+  token = (request.header("authorization") else "").trim_prefix("Bearer ")
+  issued = @tokens.get(token) else panic("the gateway never issued this token")
+  expect issued.balance == balance
+  expect Clock.monotonic() <= issued.expires - policy.safety_margin
+}
+
+fn FakeLab.serve(edit self, balance: Str, route: Str, request: PeerRequest) -> FakeResponse {
+  serial = @heard.size
+  if route == "weighing" {
+    return FakeResponse { body: `{"grams":"1.50","stable":true}` }
+  }
+
+  if route == "challenge" {
+    @handshakes[balance] = Handshake { challenge: "c{serial}", next: "confirmation" }
+    return FakeResponse { body: "\{\"challenge\":\"c{serial}\"}" }
+  }
+
+  edit handshake = @handshakes.get(balance) else panic("pairing didn't begin at the first step")
+  expect handshake == Handshake { challenge: request.text_at("challenge"), next: route }
+  match route {
+    "confirmation" => {
+      handshake.next = "code"
+      FakeResponse {}
+    }
+    "code" => {
+      handshake.next = "token"
+      FakeResponse { body: "\{\"code\":\"code-{handshake.challenge}\"}" }
+    }
+    else => {
+      expect request.text_at("code") == "code-{handshake.challenge}"
+      handshake.next = ""
+      expires = Clock.monotonic() + 1s * @lifetime_seconds
+      @tokens["s3cret-{serial}"] = Issued { balance, expires }
+      FakeResponse {
+        body: "\{\"token\":\"s3cret-{serial}\",\"lifetime_seconds\":{@lifetime_seconds}}",
+      }
+    }
+  }
+}
+
+// The requests of a pairing that gets as far as this many steps.
+pub fn steps_of(balance: Str, count: Int = 4) -> List<Text> {
+  routes: [Str] = ["challenge", "confirmation", "code", "token"]
+  routes[..count].map(route => "{balance} {route}")
+}
+
+// Runs `story` against Peers, on simulated sockets. `dials` scripts each attempt to connect.
+pub fn with_gateway(story: concurrent fn(Gateway), dials: List<fake_net.ConnectOutcome> = []) {
+  run = with_peers(
+    24h,
+    [test_peers.Server { port: 80, dials }],
+    [],
+    (_, received) => {
+      message = test_peers.read_http_message(edit received) else return []
+      response = Peers.respond(parse_request(message))
+      if response.status == 0 { return [test_peers.Step { action: :close }] }
+      test_peers.response_steps(response.delay_ms, response.status, response.body)
+    },
+    () => story(gateway.at("http://127.0.0.1:80")),
+  )
+  expect run.result is not none
+}
+
+fn parse_request(message: Str) -> PeerRequest {
+  (head, body) = message.cut_text("\r\n\r\n")
+  (first_line, headers) = head.cut_text("\r\n")
+  [method, path, _] = first_line.words().list() else panic("that isn't a request line")
+  PeerRequest {
+    peer: "gateway",
+    route: "{method}{path}".split('/').map(part => copy part),
+    query: Map(),
+    header_text: headers else "",
+    body: body else "",
+    at: Clock.now(),
+  }
+}

@@ -1,0 +1,103 @@
+// The pairing handshake, and the session that it ends with.
+import codec
+import system { unquoted_line }
+import ./balances { BalanceId }
+import ./gateway { Code, Gateway, Problem }
+import ./token { Token }
+
+pub type Step = challenge | confirmation | code | token
+pub data Deadlines { challenge: Duration, confirmation: Duration, code: Duration, token: Duration }
+pub type Attempts = Int where it >= 1
+pub data Policy { deadlines: Deadlines, max_attempts: Attempts, safety_margin: Duration }
+
+pub data NotPaired { step: Step, problem: Problem }
+
+// Only `attempt` makes one, so a session shows that its balance finished pairing.
+pub type Session {
+  pub readonly balance: BalanceId,
+  pub readonly token: Token,
+  pub readonly usable_until: MonotonicTime,  // the token's expiry, less the safety margin
+}
+
+pub fn pair(gateway: Gateway, balance: BalanceId, policy: Policy) -> Session {
+  // Pairing starts again after a missed deadline, for as long as attempts are left, and only then.
+  claim before attempt {
+    attempt never returned _ and every attempt failed failure { failure.problem is :too_slow }
+  }
+
+  claim attempt.calls.size <= policy.max_attempts
+  claim if fails NotPaired { problem: :too_slow, .. } { attempt.calls.size == policy.max_attempts }
+
+  for _ in 1..policy.max_attempts {
+    return attempt(gateway, balance, policy) catch NotPaired { step, problem: :too_slow } {
+      Log.line(
+        "{unquoted_line(balance)}: the {step} step missed its deadline, so pairing starts again"
+      )
+      continue
+    }
+  }
+
+  attempt(gateway, balance, policy)
+}
+
+// Nothing is kept from one attempt to the next, so there's no middle step to go back to.
+fn attempt(gateway: Gateway, balance: BalanceId, policy: Policy) -> Session {
+  // A step is only taken once the one before it has succeeded, in this same attempt.
+  claim before Gateway.await_confirmation(_, asked, challenge, _) {
+    last Gateway.request_challenge(_, asked, _) returned challenge
+  }
+
+  claim before Gateway.exchange_code(_, asked, challenge, _, _) {
+    last Gateway.await_confirmation(_, asked, challenge, _) returned _
+  }
+
+  claim before Gateway.request_token(_, asked, challenge, code, _) {
+    last Gateway.exchange_code(_, asked, challenge, _, _) returned code
+  }
+
+  // The session is this balance's, and ends a margin before a lifetime that is counted from a time
+  // before its token was asked for.
+  claim before start_of_lifetime { Gateway.request_token never called }
+  claim if succeeds {
+    result.balance == balance
+      and any Gateway.request_token(_, asked, _, _, _) returned grant {
+        asked == balance
+          and identical(result.token, grant.token)
+          and any start_of_lifetime returned start {
+            result.usable_until == start + grant.lifetime - policy.safety_margin
+          }
+      }
+  }
+
+  // No step is tried twice.
+  claim Gateway.request_challenge.calls.size <= 1 and Gateway.await_confirmation.calls.size <= 1
+  claim Gateway.exchange_code.calls.size <= 1 and Gateway.request_token.calls.size <= 1
+
+  deadlines = policy.deadlines
+  challenge = gateway.request_challenge(balance, deadlines.challenge) catch problem {
+    fail NotPaired { step: :challenge, problem }
+  }
+
+  Log.line(
+    "{unquoted_line(balance)}: confirm the pairing on its display within {deadlines.confirmation}"
+  )
+  gateway.await_confirmation(balance, challenge, deadlines.confirmation) catch problem {
+    fail NotPaired { step: :confirmation, problem }
+  }
+
+  ours = Code(codec.hex(Random.bytes(16)))
+  theirs = gateway.exchange_code(balance, challenge, ours, deadlines.code) catch problem {
+    fail NotPaired { step: :code, problem }
+  }
+
+  asked_at = start_of_lifetime()
+  grant = gateway.request_token(balance, challenge, theirs, deadlines.token) catch problem {
+    fail NotPaired { step: :token, problem }
+  }
+
+  usable_until = asked_at + grant.lifetime - policy.safety_margin
+  Session { balance, token: grant.token, usable_until }
+}
+
+// A token's lifetime is counted from the request for it, since the reply may be slow to arrive.
+fn start_of_lifetime() -> MonotonicTime { Clock.monotonic() }

@@ -1,0 +1,74 @@
+import client
+import fake_net
+import server/scenarios { Peers }
+import ./fake_lab { FakeLab, Quirk, policy, steps_of, with_gateway }
+
+with fake_net, Http = client.new_pool(quiet: true), Peers = FakeLab {}
+
+table deadline_of(step: Step) -> Duration {
+  :challenge    => 5s
+  :confirmation => 60s
+  :code         => 10s
+  :token        => 5s
+}
+
+// The simulated network takes up to 1 ms each way.
+test "each step may use nearly all of its own deadline" {
+  for step in Step.all {
+    Peers.quirks["B-1 {step}"] = [:late(deadline_of(step) - 3ms)]
+  }
+
+  with_gateway(gateway => expect pair(gateway, "B-1", policy).balance == "B-1")
+  expect Peers.heard == steps_of("B-1")
+}
+
+test "a step that misses its deadline, or the gateway's, restarts pairing from the first step" {
+  step = each(Step.all)
+  Peers.quirks["B-1 {step}"] = [each(Quirk.late(deadline_of(step) + 1ms), :status(410))]
+  with_gateway(gateway => _ = pair(gateway, "B-1", policy))
+  expect Peers.heard == steps_of("B-1", Int(step) + 1) + steps_of("B-1")
+}
+
+test "a gateway that never accepts the connection misses the deadline too" {
+  with_gateway(gateway => _ = pair(gateway, "B-1", policy), dials: [
+    :delay(0),
+    :delay(0),
+    :delay(0),
+    :silent,
+    :delay(0),
+  ])
+  expect Peers.heard == steps_of("B-1", 3) + steps_of("B-1")
+}
+
+test "pairing fails with the last step that was missed, once the attempts run out" {
+  Peers.quirks["B-1 token"] = [:late(1h)]
+  Peers.quirks["B-1 code"] = [:prompt, :late(1h), :late(1h)]
+  with_gateway(gateway => {
+    expect pair(gateway, "B-1", policy) fails NotPaired { step: :code, problem: :too_slow }
+  })
+
+  expect Peers.heard == steps_of("B-1") + steps_of("B-1", 3) + steps_of("B-1", 3)
+}
+
+test "a step that fails for any other reason isn't tried again" {
+  step = each(Step.all)
+  (quirk, problem) = each(
+    (Quirk.status(403), Problem.refused),
+    (Quirk.status(503), Problem.bad_status(503)),
+    (Quirk.hang_up, Problem.connection_lost),
+  )
+  Peers.quirks["B-1 {step}"] = [quirk]
+  expected = NotPaired { step, problem }
+  with_gateway(gateway => expect pair(gateway, "B-1", policy) fails expected)
+  expect Peers.heard == steps_of("B-1", Int(step) + 1)
+}
+
+test "a slow reply doesn't lengthen a token's life" {
+  Peers.quirks["B-1 confirmation"] = [:late(30s)]
+  Peers.quirks["B-1 token"] = [:late(4s)]
+  with_gateway(gateway => {
+    session = pair(gateway, "B-1", policy)
+    issued = Peers.tokens.values()[0]
+    expect 0s <= issued.expires - 10s - session.usable_until <= 1ms
+  })
+}
