@@ -98,6 +98,9 @@ fn is_decimal(text: Str) -> Bool {
 fn is_digits(text: Str) -> Bool { text != "" and text.bytes.all(byte => byte.is_digit()) }
 
 pub fn Gateway.weigh(self, balance: BalanceId, token: Token, time_limit: Duration) -> Weighing {
+  claim before web.Client.send(_, _, request) { request.timeout == time_limit }
+  claim web.Client.send.calls.size <= 1
+
   auth = token.as_bearer(@url) catch _ { panic("`at` checked that this URL may have tokens") }
   api = web.Client { ..@api, auth }
   decode<Weighing>(send(api, "/balances/{balance}/weighing", web.Request {}, time_limit))
