@@ -94,7 +94,10 @@ pub fn steps_of(balance: Str, count: Int = 4) -> List<Text> {
 }
 
 // Runs `story` against Peers, on simulated sockets. `dials` scripts each attempt to connect.
-pub fn with_gateway(story: concurrent fn(Gateway), dials: List<fake_net.ConnectOutcome> = []) {
+pub fn with_gateway<R: Owned>(
+  story: concurrent fn(Gateway) -> R,
+  dials: List<fake_net.ConnectOutcome> = [],
+) -> R {
   run = with_peers(
     24h,
     [test_peers.Server { port: 80, dials }],
@@ -107,7 +110,7 @@ pub fn with_gateway(story: concurrent fn(Gateway), dials: List<fake_net.ConnectO
     },
     () => story(gateway.at("http://127.0.0.1:80")),
   )
-  expect run.result is not none
+  take run.result else panic("the story didn't end")
 }
 
 fn parse_request(message: Str) -> PeerRequest {

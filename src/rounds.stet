@@ -1,0 +1,74 @@
+// A round fetches one weighing from each balance on a list, and pairs those that need it.
+import ./balances { BalanceId }
+import ./gateway { Gateway, Weighing }
+import ./pairing { NotPaired, Policy }
+import ./token_cache { TokenCache }
+import ./weighing { NotWeighed }
+
+pub data Lab { gateway: Gateway, policy: Policy, weighing_deadline: Duration }
+
+// Where the token for a weighing came from.
+pub type Access = paired | reused
+
+pub type Outcome =
+  | weighed(Access, Weighing)
+  | not_weighed(Access, NotWeighed)
+  | not_paired(NotPaired)
+
+pub data Visit { balance: BalanceId, outcome: Outcome }
+
+pub fn run(lab: Lab, edit cache: TokenCache, list: [BalanceId]) -> List<Visit> {
+  // The result has each balance once for each time that it's listed, in the list's order.
+  claim result.size == list.size and every at, balance in list { result[at].balance == balance }
+
+  // Cached tokens are used before any balance is paired. Otherwise they could expire while someone
+  // walks to a display, and in a lab that's larger than the cache, each would be pushed out just
+  // before its turn.
+  var early = List<Outcome?>()
+  for balance in list { early.push(reuse_token(lab, edit cache, balance)) }
+
+  var visits = List<Visit>()
+  for at, balance in list {
+    // The cache is asked again for the sake of a balance that's listed twice.
+    outcome = early[at]
+      else reuse_token(lab, edit cache, balance)
+      else pair_and_weigh(lab, edit cache, balance)
+    visits.push(Visit { balance, outcome })
+  }
+
+  visits
+}
+
+// Returns none if the balance has to be paired.
+fn reuse_token(lab: Lab, edit cache: TokenCache, balance: BalanceId) -> Outcome? {
+  claim before Gateway.weigh(_, asked, _, _) { asked == balance }
+
+  session = try cache.find(balance, Clock.monotonic())
+  reading = weighing.weigh(lab.gateway, session, lab.weighing_deadline) catch failure {
+    if not is_token_spent(failure) { return :not_weighed(:reused, failure) }
+    cache.forget(balance)
+    return none
+  }
+
+  :weighed(:reused, reading)
+}
+
+fn pair_and_weigh(lab: Lab, edit cache: TokenCache, balance: BalanceId) -> Outcome {
+  claim before Gateway.weigh(_, asked, _, _) {
+    asked == balance and Gateway.request_token(_, balance, _, _, _) returned _
+  }
+
+  session = Frozen.of(pairing.pair(lab.gateway, balance, lab.policy)) catch failure {
+    return :not_paired(failure)
+  }
+
+  cache.keep(session, Clock.monotonic())
+  reading = weighing.weigh(lab.gateway, session, lab.weighing_deadline) catch failure {
+    if is_token_spent(failure) { cache.forget(balance) }
+    return :not_weighed(:paired, failure)
+  }
+
+  :weighed(:paired, reading)
+}
+
+fn is_token_spent(failure: NotWeighed) -> Bool { failure is :token_ran_out | :failed(:refused) }

@@ -1,0 +1,122 @@
+import client
+import fake_net
+import tasks
+import server/scenarios { Peers }
+import ./fake_lab { FakeLab, Quirk, policy, steps_of, with_gateway }
+
+with fake_net, Http = client.new_pool(quiet: true), Peers = FakeLab {}
+
+const reading = Weighing { grams: "1.50", stable: true }
+const paired: Outcome = :weighed(:paired, reading)
+const reused: Outcome = :weighed(:reused, reading)
+
+// Runs a round after each pause, and returns the outcomes of the last one.
+fn last_round(list: [BalanceId], pauses: [Duration], capacity: Int = 9) -> List<Outcome> {
+  outcomes = with_gateway(gateway => {
+    lab = Lab { gateway, policy, weighing_deadline: 10s }
+    var cache = TokenCache.new(capacity), visits = List<Visit>()
+    for pause in pauses {
+      _ = tasks.sleep(pause)
+      visits = run(lab, edit cache, list)
+    }
+
+    visits.map(visit => visit.outcome)
+  })
+
+  // Every weighing request followed its balance's completed pairing.
+  expect before Peers.respond(request) {
+    if request.route is [_, _, balance, "weighing"] {
+      any Peers.respond(earlier) returned response {
+        earlier.route == ["POST", "balances", balance, "token"] and response.status == 200
+      }
+    }
+  }
+
+  outcomes
+}
+
+test "a live token is reused" {
+  expect last_round(["B-1"], [0s, 889s]) == [reused]
+  expect Peers.heard == steps_of("B-1") + ["B-1 weighing", "B-1 weighing"]
+}
+
+test "a balance is paired again once its token is within the margin" {
+  expect last_round(["B-1"], [0s, 890s]) == [paired]
+}
+
+test "a balance that's listed twice is paired once" {
+  expect last_round(["B-1", "B-2", "B-1"], [0s]) == [paired, paired, reused]
+}
+
+test "a balance that doesn't pair isn't weighed, and doesn't stop the others" {
+  Peers.quirks["B-1 code"] = [:status(403)]
+  expect last_round(["B-1", "B-2"], [0s])
+    == [:not_paired(NotPaired { step: :code, problem: :refused }), paired]
+  expect not Peers.heard.has("B-1 weighing")
+}
+
+test "a lab that's larger than the cache still reuses every cached token" {
+  expect last_round(["B-1", "B-2", "B-3"], [0s, 0s], capacity: 2) == [paired, reused, reused]
+}
+
+test "a cached token that's refused, or runs out while waiting, is replaced in the same round" {
+  Peers.quirks["B-1 weighing"] = [:prompt, each(Quirk.status(401), :late(5s))]
+  expect last_round(["B-1"], [0s, 888s]) == [paired]
+  expect Peers.tokens.size == 2
+}
+
+test "a new token that's refused fails the balance, and isn't kept" {
+  Peers.quirks["B-1 weighing"] = [:status(401)]
+  expect last_round(["B-1", "B-1"], [0s]) == [:not_weighed(:paired, :failed(:refused)), paired]
+}
+
+test "a token is kept when a weighing fails for another reason" {
+  Peers.quirks["B-1 weighing"] = [:status(503), :hang_up]
+  expect last_round(["B-1", "B-1", "B-1"], [0s]) == [
+    :not_weighed(:paired, :failed(:bad_status(503))),
+    :not_weighed(:reused, :failed(:connection_lost)),
+    reused,
+  ]
+}
+
+test "a token whose lifetime is within the margin is never sent" {
+  Peers.lifetime_seconds = each(0, 10)
+  expect last_round(["B-1"], [0s]) == [:not_weighed(:paired, :token_ran_out)]
+  expect Peers.heard == steps_of("B-1")
+}
+
+table Name | id: BalanceId {
+  first    | "B-1"
+  second   | "B-2"
+  third    | "B-3"
+}
+
+type Route = challenge | confirmation | code | token | weighing
+type Seconds = Int where 0 <= it <= 70
+type Few = Int where 1 <= it <= 3
+
+table Trouble | quirk: Quirk {
+  prompt      | :prompt
+  slow        | :late(4s)
+  silent      | :late(1h)
+  expired     | :status(410)
+  refused     | :status(401)
+  broken      | :status(500)
+  hang_up     | :hang_up
+}
+
+// The fake checks the order of the steps, and the owner and age of each token that it's sent.
+test "the rules hold whatever the gateway does" (
+  names: List<Name>,
+  troubles: List<(Name, Route, Trouble)>,
+  pauses: [Seconds; 3],
+  lifetime: Seconds,
+  capacity: Few,
+) {
+  Peers.lifetime_seconds = lifetime
+  for (name, route, trouble) in troubles {
+    Peers.quirks.get_or_insert("{name.id} {route}", []).push(trouble.quirk)
+  }
+
+  _ = last_round(names.map(name => name.id), pauses.map(seconds => 1s * seconds), capacity)
+}
