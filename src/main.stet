@@ -1,1 +1,88 @@
-fn main() {}
+// pair-balances [OPTIONS] LIST
+//
+// Pairs each balance in LIST through the gateway at GATEWAY_URL, and fetches a weighing from it.
+import cli
+import client
+import io
+import settings
+import ./balances { BalanceId }
+import ./gateway { Gateway }
+import ./pairing { Attempts, Deadlines, Policy }
+import ./report
+import ./rounds { Lab }
+import ./token_cache { Capacity, TokenCache }
+
+// Pairs lab balances through the gateway at GATEWAY_URL, and fetches a weighing from each.
+data Options {
+  list: cli.FileOrDash,                   // the balances' names, one on each line
+  attempts: Attempts = 3,                 // how many times a pairing may start
+  margin: Span = 10s,                     // stop using a token this long before it expires
+  cache_size: Capacity = 256,             // the most tokens to keep
+  challenge_deadline: Deadline = 5s,      // for the gateway to give a challenge
+  confirmation_deadline: Deadline = 60s,  // for the balance to confirm it on its display
+  code_deadline: Deadline = 10s,          // for the exchange of codes
+  token_deadline: Deadline = 5s,          // for the gateway to give a token
+  weighing_deadline: Deadline = 10s,      // for a weighing
+}
+
+Options is cli.Cli { list as "LIST" }
+
+type Span = Duration where it >= 0s, "can't be negative"
+type Deadline = Duration where it > 0s, "must be more than 0s"
+
+fn Options.policy(self) -> Policy {
+  deadlines = Deadlines {
+    challenge: @challenge_deadline,
+    confirmation: @confirmation_deadline,
+    code: @code_deadline,
+    token: @token_deadline,
+  }
+
+  Policy { deadlines, max_attempts: @attempts, safety_margin: @margin }
+}
+
+type CannotStart { reason: LogLine }
+
+fn configured_gateway() -> Gateway {
+  setting = settings.url("GATEWAY_URL") catch e { fail CannotStart { reason: "{e}" } }
+  url = setting else fail CannotStart { reason: "GATEWAY_URL isn't set" }
+  gateway.at(url) catch e { fail CannotStart { reason: "can't use GATEWAY_URL: {e}" } }
+}
+
+fn read_list(file: cli.FileOrDash) -> List<BalanceId> {
+  bytes = io.reader_or_stdin(file.path()).read_all() catch e { fail CannotStart { reason: "{e}" } }
+  text = bytes.utf8() else fail CannotStart { reason: "the list isn't UTF-8" }
+  list = balances.parse_list(text) catch e {
+    fail CannotStart { reason: "line {e.line_number} of the list isn't a balance's name" }
+  }
+
+  if list.is_empty() { fail CannotStart { reason: "the list names no balances" } }
+
+  list
+}
+
+// Returns whether every weighing was fetched.
+fn weigh_all(lab: Lab, list: [BalanceId], options: Options) -> Bool {
+  var cache = TokenCache.new(options.cache_size)
+  visits = rounds.run(lab, edit cache, list)
+  io.write_stdout(report.of_round(visits))
+  visits.all(visit => visit.outcome is :weighed(_, _))
+}
+
+fn main() -> u8 {
+  options = cli.read<Options>("pair-balances") catch e { return cli.report(e) }
+  (gateway, list) = (configured_gateway(), read_list(options.list)) catch e {
+    return io.report(2, "pair-balances: {e.reason}")
+  }
+
+  lab = Lab { gateway, policy: options.policy(), weighing_deadline: options.weighing_deadline }
+
+  // The report gives each failure, so the HTTP client needn't log them too.
+  with Http = client.new_pool(quiet: true) {
+    is_complete = weigh_all(lab, list, options) catch e {
+      return io.report(3, "pair-balances: the report was lost: {e}")
+    }
+
+    if is_complete { 0 } else { 1 }
+  }
+}

@@ -1,0 +1,117 @@
+// These tests run the real main against a fake gateway, on a simulated machine.
+import server/scenarios { CommandResult, Peers, peer_address, run_command, start_command }
+import ./fake_lab { FakeLab, Quirk, steps_of }
+
+with scenarios, Peers = FakeLab {}
+
+fn with_tool(scene: fn()) {
+  scenarios.run(
+    main,
+    autostart: false,
+    settings: ["GATEWAY_URL={peer_address("gateway")}"],
+    files: [("one", "B-1\n"), ("three", "B-1\nB-2\nB-3\n")],
+    scene,
+  )
+}
+
+test "it reports which balances paired, which failed, and why" {
+  Peers.quirks["B-2 code"] = [:late(11s), :status(403)]
+  with_tool(() => {
+    expect run_command("-", input: "B-1\nB-2\nB-1\n") == CommandResult {
+      exit_code: 1,
+      stdout: """
+        B-1: paired, 1.50 g
+        B-2: FAILED to pair at the code step: the code was rejected
+        B-1: token reused, 1.50 g
+        2 weighed (1 paired, 1 reused), 1 failed
+
+        """,
+      stderr: """
+        B-1: confirm the pairing on its display within 60s
+        B-2: confirm the pairing on its display within 60s
+        B-2: the code step missed its deadline, so pairing starts again
+        B-2: confirm the pairing on its display within 60s
+
+        """,
+    }
+  })
+}
+
+test "each failure has its reason, and never shows the token that the gateway quotes" {
+  (route, quirk, line) = each(
+    (
+      "challenge",
+      Quirk.status(404),
+      "pair at the challenge step: the gateway doesn't know this balance",
+    ),
+    (
+      "confirmation",
+      Quirk.status(403),
+      "pair at the confirmation step: it was declined on the display",
+    ),
+    (
+      "code",
+      Quirk.late(1h),
+      "pair at the code step: the deadline was missed, and no attempts are left",
+    ),
+    ("token", Quirk.status(403), "pair at the token step: the gateway refused"),
+    ("token", Quirk.hang_up, "pair at the token step: the connection to the gateway was lost"),
+    ("weighing", Quirk.status(401), "weigh (paired): the token was rejected"),
+    ("weighing", Quirk.status(500), "weigh (paired): the gateway responded with status 500"),
+    ("weighing", Quirk.status(200), "weigh (paired): the gateway's reply couldn't be read"),
+    ("weighing", Quirk.late(1h), "weigh (paired): the deadline was missed"),
+  )
+  Peers.quirks["B-1 {route}"] = [quirk]
+  with_tool(() => {
+    run = run_command("one --attempts 1")
+    expect run.stdout == "B-1: FAILED to {line}\n0 weighed (0 paired, 0 reused), 1 failed\n"
+    expect run.exit_code == 1 and not run.stderr.contains("s3cret")
+  })
+}
+
+test "each deadline option shortens its own step, and no other" {
+  routes: [Str] = ["challenge", "confirmation", "code", "token", "weighing"]
+  slow = each(routes)
+  shortened = each(routes)
+  Peers.quirks["B-1 {slow}"] = [:late(2s)]
+  with_tool(() => {
+    run = run_command("one --attempts 1 --{shortened}-deadline 1s")
+    expect run.exit_code == if slow == shortened { 1 } else { 0 }
+  })
+}
+
+test "a margin as long as the lifetime leaves no time to send the token" {
+  with_tool(() => {
+    expect run_command("one --margin 15m").stdout.lines()[0]
+      == "B-1: FAILED to weigh (paired): the token came within the safety margin of its expiry"
+    expect Peers.heard == steps_of("B-1")
+  })
+}
+
+test "a bad list, setting or option stops it before any pairing" {
+  (arguments, input, message) = each(
+    ("missing", "", "no such file"),
+    ("-", "# none\n", "the list names no balances"),
+    ("-", "B-1\n../B-2\n", "line 2 of the list isn't a balance's name"),
+    ("GATEWAY_URL= one", "", "GATEWAY_URL isn't set"),
+    ("GATEWAY_URL=gateway one", "", "GATEWAY_URL"),
+    ("GATEWAY_URL=http://gateway.example one", "", "https"),
+    ("one --margin=-1s", "", "--margin"),
+    ("one --code-deadline 0s", "", "--code-deadline"),
+    ("one --attempts 0", "", "--attempts"),
+    ("one --cache-size 0", "", "--cache-size"),
+  )
+  with_tool(() => {
+    run = run_command(arguments, input: input)
+    expect run.exit_code == 2 and run.stdout == "" and run.stderr.contains(message)
+    expect Peers.heard.is_empty()
+  })
+}
+
+test "a report that can't be written exits with 3" {
+  with_tool(() => {
+    process = start_command("one")
+    process.close_output()
+    expect process.wait_for_exit(1m) == 3
+  })
+}
