@@ -5,16 +5,32 @@ import cli
 import client
 import io
 import settings
+import tasks
 import ./balances { BalanceId }
 import ./gateway { Gateway }
 import ./pairing { Attempts, Deadlines, Policy }
 import ./report
 import ./rounds { Lab }
+import ./token { Token }
 import ./token_cache { Capacity, TokenCache }
+import ./weighing
+
+// The steps of pairing are only taken by `attempt`, whose claims put them in order.
+claim never uses Gateway.request_challenge except [pairing.attempt]
+claim never uses Gateway.await_confirmation except [pairing.attempt]
+claim never uses Gateway.exchange_code except [pairing.attempt]
+claim never uses Gateway.request_token except [pairing.attempt]
+
+// A token is only sent by `weighing.weigh`, whose claims check its age. `gateway.at` tries a
+// sample.
+claim never uses Gateway.weigh except [weighing.weigh]
+claim never uses Token.as_bearer except [Gateway.weigh, gateway.at]
 
 // Pairs lab balances through the gateway at GATEWAY_URL, and fetches a weighing from each.
 data Options {
   list: cli.FileOrDash,                   // the balances' names, one on each line
+  rounds: Count = 1,                      // how many times to weigh the list
+  pause: Span = 60s,                      // the wait between rounds
   attempts: Attempts = 3,                 // how many times a pairing may start
   margin: Span = 10s,                     // stop using a token this long before it expires
   cache_size: Capacity = 256,             // the most tokens to keep
@@ -27,6 +43,7 @@ data Options {
 
 Options is cli.Cli { list as "LIST" }
 
+type Count = Int where it >= 1
 type Span = Duration where it >= 0s, "can't be negative"
 type Deadline = Duration where it > 0s, "must be more than 0s"
 
@@ -63,10 +80,17 @@ fn read_list(file: cli.FileOrDash) -> List<BalanceId> {
 
 // Returns whether every weighing was fetched.
 fn weigh_all(lab: Lab, list: [BalanceId], options: Options) -> Bool {
-  var cache = TokenCache.new(options.cache_size)
-  visits = rounds.run(lab, edit cache, list)
-  io.write_stdout(report.of_round(visits))
-  visits.all(visit => visit.outcome is :weighed(_, _))
+  var cache = TokenCache.new(options.cache_size), is_complete = true
+  for round in 1..=options.rounds {
+    if round > 1 { _ = tasks.sleep(options.pause) }
+    visits = rounds.run(lab, edit cache, list)
+    if visits.any(visit => visit.outcome is not :weighed(_, _)) { is_complete = false }
+
+    heading = if options.rounds > 1 { "Round {round} of {options.rounds}\n" } else { "" }
+    io.write_stdout(heading + report.of_round(visits))
+  }
+
+  is_complete
 }
 
 fn main() -> u8 {

@@ -37,6 +37,56 @@ test "it reports which balances paired, which failed, and why" {
   })
 }
 
+test "later rounds reuse a token until it's within the margin" {
+  with_tool(() => {
+    run = run_command("one --rounds 3 --pause 445s")
+    expect run.exit_code == 0
+    expect run.stdout == """
+      Round 1 of 3
+      B-1: paired, 1.50 g
+      1 weighed (1 paired, 0 reused), 0 failed
+      Round 2 of 3
+      B-1: token reused, 1.50 g
+      1 weighed (0 paired, 1 reused), 0 failed
+      Round 3 of 3
+      B-1: paired, 1.50 g
+      1 weighed (1 paired, 0 reused), 0 failed
+
+      """
+  })
+}
+
+test "a balance that failed is tried in the next round, and the exit code remembers it" {
+  Peers.quirks["B-1 confirmation"] = [:status(403)]
+  with_tool(() => {
+    run = run_command("one --rounds 2")
+    expect run.exit_code == 1 and run.stdout.ends_with("(1 paired, 0 reused), 0 failed\n")
+  })
+}
+
+test "no more tokens are reused than the cache holds" {
+  with_tool(() => {
+    run = run_command("three --rounds 3 --cache-size 2")
+    expect run.stdout.count("3 weighed (1 paired, 2 reused), 0 failed") == 2
+  })
+}
+
+test "whatever fails, each balance is reported and no token is shown" {
+  with_tool(() => {
+    run = simulate(() => run_command("three --rounds 2"))
+    expect not (run.stdout + run.stderr).contains("s3cret")
+    match run.exit_code {
+      0 | 1 => {
+        expect ["B-1: ", "B-2: ", "B-3: "].all(start => run.stdout.count(start) == 2)
+        expect (run.exit_code == 1) == run.stdout.contains("FAILED")
+      }
+      2 => expect run.stderr.starts_with(`pair-balances: "three": `) and Peers.heard.is_empty()
+      3 => expect run.stderr.contains("the report was lost")
+      else => expect run.exit_code is 137 | 143  // The simulation sent SIGKILL or SIGTERM.
+    }
+  })
+}
+
 test "each failure has its reason, and never shows the token that the gateway quotes" {
   (route, quirk, line) = each(
     (
