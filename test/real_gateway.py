@@ -1,0 +1,90 @@
+#!/usr/bin/env python3
+# Runs the built program against a gateway on a real socket, with real deadlines and a large lab.
+import collections
+import http.server
+import json
+import os
+import subprocess
+import threading
+
+STEPS = ["challenge", "confirmation", "code", "token"]
+heard = collections.defaultdict(list)
+
+
+class Gateway(http.server.BaseHTTPRequestHandler):
+    protocol_version = "HTTP/1.1"
+    disable_nagle_algorithm = True
+
+    def do_POST(self):
+        self.rfile.read(int(self.headers["Content-Length"]))
+        _, _, balance, step = self.path.split("/")
+        heard[balance].append(step)
+        is_first = heard[balance].count(step) == 1
+        if (balance, step) == ("slow", "code") and is_first:
+            self.rfile.read()  # Say nothing until the client hangs up.
+        elif (balance, step) == ("waiting", "confirmation") and is_first:
+            self.reply(202, {})
+        elif (balance, step) == ("wrong", "code"):
+            self.reply(403, {})
+        elif step == "token":
+            self.reply(200, {"token": f"s3cret-{balance}", "lifetime_seconds": 900})
+        else:
+            self.reply(200, {step: "1234"})
+
+    def do_GET(self):
+        _, _, balance, route = self.path.split("/")
+        heard[balance].append(route)
+        if self.headers["Authorization"] == f"Bearer s3cret-{balance}":
+            self.reply(200, {"grams": "12.3450", "stable": balance != "waiting"})
+        else:
+            self.reply(401, {})
+
+    def reply(self, status, value):
+        body = json.dumps(value).encode()
+        self.send_response(status)
+        self.send_header("Content-Length", str(len(body)))
+        self.end_headers()
+        self.wfile.write(body)
+
+    def log_message(self, *_):
+        pass
+
+
+def run(balances, *options):
+    result = subprocess.run(
+        [os.environ["PROGRAM"], *options, "-"],
+        input="\n".join(balances),
+        env={**os.environ, "GATEWAY_URL": f"http://127.0.0.1:{server.server_port}"},
+        capture_output=True,
+        text=True,
+        timeout=120,
+    )
+    assert "s3cret" not in result.stdout + result.stderr
+    return result
+
+
+server = http.server.ThreadingHTTPServer(("127.0.0.1", int(os.environ["PORT"])), Gateway)
+threading.Thread(target=server.serve_forever, daemon=True).start()
+
+result = run(["slow", "waiting", "wrong", "slow"], "--code-deadline", "2s")
+assert result.returncode == 1, result
+assert result.stdout.splitlines() == [
+    "slow: paired, 12.3450 g",
+    "waiting: paired, 12.3450 g (unstable)",
+    "wrong: FAILED to pair at the code step: the code was rejected",
+    "slow: token reused, 12.3450 g",
+    "3 weighed (2 paired, 1 reused), 1 failed",
+], result
+assert heard["slow"] == STEPS[:3] + STEPS + ["weighing", "weighing"], heard
+assert heard["wrong"] == STEPS[:3], heard
+
+# The default cache holds 256 tokens.
+result = run([f"B-{n}" for n in range(2000)], "--rounds", "2", "--pause", "0s")
+assert result.returncode == 0, result.stdout[-500:]
+assert result.stdout.endswith("2000 weighed (1744 paired, 256 reused), 0 failed\n")
+
+server.shutdown()
+server.server_close()
+result = run(["B-1"])
+assert result.returncode == 1, result
+assert "at the challenge step: the gateway couldn't be reached" in result.stdout, result
