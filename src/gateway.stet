@@ -20,11 +20,14 @@ pub type Problem =
   | not_reached(LogLine)
   | connection_lost
 
+pub data Unencrypted {}
+
 // Fails if tokens can't safely be sent to this URL, so that nobody confirms a pairing in vain.
 pub fn at(url: Url) -> Gateway {
   sample = Token.seal("sample") else panic("a plain word is a valid token")
-  _ = sample.as_bearer(url)
-  Gateway { url, api: web.Client { site: web.site(url) } }
+  site = web.site(url)
+  _ = sample.as_bearer(url) catch _ { fail Unencrypted {} }
+  Gateway { url, api: web.Client { site } }
 }
 
 // ## The steps of pairing

@@ -111,6 +111,6 @@ test "all the polls for a confirmation share one time limit" {
 }
 
 test "tokens don't cross a network unencrypted" {
-  expect at("http://gateway.example") fails _
+  expect at("http://gateway.example") fails Unencrypted {}
   _ = at("https://gateway.example")
 }

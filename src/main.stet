@@ -3,6 +3,7 @@
 // Pairs each balance in LIST through the gateway at GATEWAY_URL, and fetches a weighing from it.
 import cli
 import client
+import error
 import io
 import settings
 import tasks
@@ -63,7 +64,14 @@ type CannotStart { reason: LogLine }
 fn configured_gateway() -> Gateway {
   setting = settings.url("GATEWAY_URL") catch e { fail CannotStart { reason: "{e}" } }
   url = setting else fail CannotStart { reason: "GATEWAY_URL isn't set" }
-  gateway.at(url) catch e { fail CannotStart { reason: "can't use GATEWAY_URL: {e}" } }
+  gateway.at(url) catch failure {
+    reason: LogLine = match failure {
+      gateway.Unencrypted(_) => "GATEWAY_URL has to be https, unless the gateway is on this machine"
+      error.Error(e) => "can't use GATEWAY_URL: {e}"
+    }
+
+    fail CannotStart { reason }
+  }
 }
 
 fn read_list(file: cli.FileOrDash) -> List<BalanceId> {

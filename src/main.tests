@@ -145,7 +145,7 @@ test "a bad list, setting or option stops it before any pairing" {
     ("-", "B-1\n../B-2\n", "line 2 of the list isn't a balance's name"),
     ("GATEWAY_URL= one", "", "GATEWAY_URL isn't set"),
     ("GATEWAY_URL=gateway one", "", "GATEWAY_URL"),
-    ("GATEWAY_URL=http://gateway.example one", "", "https"),
+    ("GATEWAY_URL=http://gateway.example one", "", "GATEWAY_URL has to be https"),
     ("one --margin=-1s", "", "--margin"),
     ("one --code-deadline 0s", "", "--code-deadline"),
     ("one --attempts 0", "", "--attempts"),
