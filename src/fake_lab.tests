@@ -21,6 +21,7 @@ pub data Issued { balance: Text, expires: MonotonicTime }
 // `quirks` and `heard` name a request by its balance and its route, as in "B-1 code".
 pub shared data FakeLab {
   lifetime_seconds: Int = 900,
+  grams: Map<Text, Text> = Map(),  // what each balance shows, if that isn't 1.50
   quirks: Map<Text, List<Quirk>> = Map(),
   heard: List<Text> = [],
   handshakes: Map<Text, Handshake> = Map(),
@@ -56,7 +57,8 @@ fn FakeLab.check_token(self, balance: Str, request: PeerRequest) {
 fn FakeLab.serve(edit self, balance: Str, route: Str, request: PeerRequest) -> FakeResponse {
   serial = @heard.size
   if route == "weighing" {
-    return FakeResponse { body: `{"grams":"1.50","stable":true}` }
+    grams = @grams.get(balance) else "1.50"
+    return FakeResponse { body: "\{\"grams\":\"{grams}\",\"stable\":true}" }
   }
 
   if route == "challenge" {

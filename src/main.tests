@@ -138,6 +138,15 @@ test "a margin as long as the lifetime leaves no time to send the token" {
   })
 }
 
+test "the longest lifetime and deadlines don't overflow" {
+  Peers.lifetime_seconds = Int.max_value()
+  with_tool(() => {
+    ages = "300000000h"
+    run = run_command("one --rounds 2 --confirmation-deadline {ages} --weighing-deadline {ages}")
+    expect run.exit_code == 0 and run.stdout.contains("B-1: token reused")
+  })
+}
+
 test "a bad list, setting or option stops it before any pairing" {
   (arguments, input, message) = each(
     ("missing", "", "no such file"),

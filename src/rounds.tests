@@ -118,5 +118,11 @@ test "the rules hold whatever the gateway does" (
     Peers.quirks.get_or_insert("{name.id} {route}", []).push(trouble.quirk)
   }
 
-  _ = last_round(names.map(name => name.id), pauses.map(seconds => 1s * seconds), capacity)
+  for name in Name.all { Peers.grams[name.id] = "{Int(name)}.00" }
+
+  outcomes = last_round(names.map(name => name.id), pauses.map(seconds => 1s * seconds), capacity)
+  for at, name in names {
+    // No balance is reported with another's weight.
+    if outcomes[at] is :weighed(_, weight) { expect weight.grams == "{Int(name)}.00" }
+  }
 }
