@@ -100,4 +100,8 @@ fn attempt(gateway: Gateway, balance: BalanceId, policy: Policy) -> Session {
 }
 
 // A token's lifetime is counted from the request for it, since the reply may be slow to arrive.
-fn start_of_lifetime() -> MonotonicTime { Clock.monotonic() }
+fn start_of_lifetime() -> MonotonicTime {
+  claim last Clock.monotonic() returned result
+
+  Clock.monotonic()
+}
