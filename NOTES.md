@@ -2,10 +2,10 @@
 
 ## Open questions
 - **What is the gateway's real API?** SPEC.md names the steps but gives no routes or formats, so this
-  program defines its own. Only src/gateway.stet knows them.
+  program defines its own, which README.md lists. Only src/gateway.stet knows them.
 - **Should tokens outlive a run?** Here they don't. Their expiry is measured on the monotonic clock,
   which means nothing to a later process, and a file of tokens would be one more place to leak them.
-  So tokens are reused within a run, which can weigh the list many times.
+  So tokens are reused within a run, which can weigh the list many times (`--rounds`).
 - **How often should pairing restart?** SPEC.md sets no limit, but one dead balance would then hold
   up the report for ever. A balance fails after three attempts, unless the technician asks for more.
 - **How long are the deadlines and the safety margin, and how large is the cache?** SPEC.md gives no
@@ -18,3 +18,19 @@
 4. A token never appears in the output or the logs.
 5. The cache never holds more tokens than its limit, however large the lab is.
 6. Every balance on the list is reported, with its own weight or with the reason that it has none.
+
+## Other rules
+- Balances are visited one at a time. Those with a live token go first, but the report keeps the
+  list's order, and is printed at the end of each round.
+- Only a missed deadline restarts pairing. Any other failure, such as a rejected code, a 500 or a
+  lost connection, fails that balance until it next comes up on the list or in a round.
+- A token's lifetime counts from when it was asked for, and not from when it arrived.
+- A weighing is given up when its token reaches the margin, even if its own deadline is later.
+- If a cached token is refused or runs out during a weighing, the balance is paired again in the same
+  round. If that happens to a new token, the balance fails. Other failures keep the token.
+- A full cache drops the token that was used longest ago.
+- A balance that's listed twice is weighed twice.
+- A name can't be . or .., or contain a slash, a backslash or a control character. A list with such a
+  name, or with no names, is refused before any pairing.
+- A weight is printed with the digits that the balance gave. An unstable one is marked "(unstable)",
+  and still counts as fetched. No other text from the gateway is ever printed.
