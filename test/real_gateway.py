@@ -1,6 +1,7 @@
 #!/usr/bin/env python3
 # Runs the built program against a gateway on a real socket, with real deadlines and a large lab.
 import collections
+import contextlib
 import http.server
 import json
 import os
@@ -21,7 +22,8 @@ class Gateway(http.server.BaseHTTPRequestHandler):
         heard[balance].append(step)
         is_first = heard[balance].count(step) == 1
         if (balance, step) == ("slow", "code") and is_first:
-            self.rfile.read()  # Say nothing until the client hangs up.
+            with contextlib.suppress(ConnectionResetError):
+                self.rfile.read()  # Say nothing until the client hangs up.
         elif (balance, step) == ("waiting", "confirmation") and is_first:
             self.reply(202, {})
         elif (balance, step) == ("wrong", "code"):
