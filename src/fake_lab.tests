@@ -95,11 +95,14 @@ pub fn steps_of(balance: Str, count: Int = 4) -> List<Text> {
   routes[..count].map(route => "{balance} {route}")
 }
 
-// Runs `story` against Peers, on simulated sockets. `dials` scripts each attempt to connect.
+// Runs `story` against Peers, on simulated sockets, both with a gateway that keeps its connections
+// alive and with one that doesn't. `dials` scripts each attempt to connect, so with those there's a
+// new connection for every request.
 pub fn with_gateway<R: Owned>(
   story: concurrent fn(Gateway) -> R,
   dials: List<fake_net.ConnectOutcome> = [],
 ) -> R {
+  keeps_alive = dials.is_empty() and each(false, true)
   run = with_peers(
     24h,
     [test_peers.Server { port: 80, dials }],
@@ -108,11 +111,20 @@ pub fn with_gateway<R: Owned>(
       message = test_peers.read_http_message(edit received) else return []
       response = Peers.respond(parse_request(message))
       if response.status == 0 { return [test_peers.Step { action: :close }] }
-      test_peers.response_steps(response.delay_ms, response.status, response.body)
+      reply_steps(response, keeps_alive)
     },
     () => story(gateway.at("http://127.0.0.1:80")),
   )
   take run.result else panic("the story didn't end")
+}
+
+fn reply_steps(response: FakeResponse, keeps_alive: Bool) -> List<test_peers.Step> {
+  if not keeps_alive {
+    return test_peers.response_steps(response.delay_ms, response.status, response.body)
+  }
+
+  head = "HTTP/1.1 {response.status} Status\r\ncontent-length: {response.body.size}\r\n\r\n"
+  [test_peers.send(response.delay_ms, head + response.body)]
 }
 
 fn parse_request(message: Str) -> PeerRequest {

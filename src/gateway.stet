@@ -101,8 +101,11 @@ fn is_decimal(text: Str) -> Bool {
 fn is_digits(text: Str) -> Bool { text != "" and text.bytes.all(byte => byte.is_digit()) }
 
 pub fn Gateway.weigh(self, balance: BalanceId, token: Token, time_limit: Duration) -> Weighing {
-  claim before web.Client.send(_, _, request) { request.timeout == time_limit }
-  claim web.Client.send.calls.size <= 1
+  claim before web.Client.send(_, _, request) {
+    request.timeout == time_limit and request.effect is :once
+  }
+
+  claim web.Client.send.calls.size <= 1 and web.Http.send.calls.size <= 1
 
   auth = token.as_bearer(@url) catch _ { panic("`at` checked that this URL may have tokens") }
   api = web.Client { ..@api, auth }
@@ -119,7 +122,8 @@ fn Gateway.post(self, path: Url, request: StepRequest, time_limit: Duration) -> 
 fn send(api: web.Client, path: Url, request: web.Request, time_limit: Duration) -> web.Response {
   if time_limit <= 0s { fail Problem.too_slow }
 
-  match api.send(path, web.Request { ..request, timeout: time_limit }) {
+  // Without `:once`, the client repeats a GET, token and all, if its kept-alive connection drops.
+  match api.send(path, web.Request { ..request, timeout: time_limit, effect: :once }) {
     :response(response) if response.ok() => response
     :response(response) => fail problem_of(response.status)
     :timed_out | :not_sent(:timed_out) | :truncated(_, :timed_out | :stalled | :out_of_time) =>

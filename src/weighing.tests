@@ -48,3 +48,14 @@ test "a weighing has a deadline of its own" {
     expect weigh(gateway, aged_session(gateway, 1m), 10s) fails :failed(:too_slow)
   })
 }
+
+test "a token isn't sent again when its connection is lost" {
+  Peers.quirks["B-1 weighing"] = [:hang_up]
+  with_gateway(gateway => {
+    session = pairing.pair(gateway, "B-1", policy)
+    expect weigh(gateway, session, 10s) fails :failed(:connection_lost)
+    _ = tasks.sleep(1m)
+  })
+
+  expect Peers.heard == steps_of("B-1") + ["B-1 weighing"]
+}

@@ -10,11 +10,16 @@ import threading
 
 STEPS = ["challenge", "confirmation", "code", "token"]
 heard = collections.defaultdict(list)
+connections = []
 
 
 class Gateway(http.server.BaseHTTPRequestHandler):
     protocol_version = "HTTP/1.1"
     disable_nagle_algorithm = True
+
+    def setup(self):
+        super().setup()
+        connections.append(self.client_address)
 
     def do_POST(self):
         self.rfile.read(int(self.headers["Content-Length"]))
@@ -36,7 +41,9 @@ class Gateway(http.server.BaseHTTPRequestHandler):
     def do_GET(self):
         _, _, balance, route = self.path.split("/")
         heard[balance].append(route)
-        if self.headers["Authorization"] == f"Bearer s3cret-{balance}":
+        if balance == "dropped":
+            self.close_connection = True
+        elif self.headers["Authorization"] == f"Bearer s3cret-{balance}":
             self.reply(200, {"grams": "12.3450", "stable": balance != "waiting"})
         else:
             self.reply(401, {})
@@ -80,10 +87,20 @@ assert result.stdout.splitlines() == [
 assert heard["slow"] == STEPS[:3] + STEPS + ["weighing", "weighing"], heard
 assert heard["wrong"] == STEPS[:3], heard
 
+# The weighing goes on the connection that pairing kept alive, and isn't repeated when that drops.
+result = run(["dropped"])
+assert result.returncode == 1, result
+assert result.stdout.startswith(
+    "dropped: FAILED to weigh (paired): the connection to the gateway was lost\n"
+), result
+assert heard["dropped"] == STEPS + ["weighing"], heard
+
 # The default cache holds 256 tokens.
+connections.clear()
 result = run([f"B-{n}" for n in range(2000)], "--rounds", "2", "--pause", "0s")
 assert result.returncode == 0, result.stdout[-500:]
 assert result.stdout.endswith("2000 weighed (1744 paired, 256 reused), 0 failed\n")
+assert len(connections) < 100, f"{len(connections)} connections, so they aren't being kept alive"
 
 server.shutdown()
 server.server_close()
