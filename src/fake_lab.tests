@@ -25,6 +25,7 @@ pub shared data FakeLab {
   quirks: Map<Text, List<Quirk>> = Map(),
   heard: List<Text> = [],
   handshakes: Map<Text, Handshake> = Map(),
+  codes: List<Text> = [],  // the client's
   tokens: Map<Text, Issued> = Map(),
 }
 
@@ -74,6 +75,7 @@ fn FakeLab.serve(edit self, balance: Str, route: Str, request: PeerRequest) -> F
       FakeResponse {}
     }
     "code" => {
+      @codes.push(request.text_at("code"))
       handshake.next = "token"
       FakeResponse { body: "\{\"code\":\"code-{handshake.challenge}\"}" }
     }

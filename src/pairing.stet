@@ -55,6 +55,11 @@ fn attempt(gateway: Gateway, balance: BalanceId, policy: Policy) -> Session {
     last Gateway.exchange_code(_, asked, challenge, _, _) returned code
   }
 
+  // Our code is 16 random bytes, drawn in this attempt.
+  claim before Gateway.exchange_code(_, _, _, ours, _) {
+    last Random.bytes(16) returned drawn and Text(ours) == codec.hex(drawn)
+  }
+
   // The session is this balance's, and ends a margin before a lifetime that is counted from a time
   // before its token was asked for.
   claim before start_of_lifetime { Gateway.request_token never called }

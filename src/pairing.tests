@@ -72,3 +72,13 @@ test "a slow reply doesn't lengthen a token's life" {
     expect 0s <= issued.expires - 10s - session.usable_until <= 1ms
   })
 }
+
+test "each attempt has a new code, of 32 hex digits" {
+  Peers.quirks["B-1 token"] = [:late(1h)]
+  with_gateway(
+    gateway => for balance in ["B-1", "B-2", "B-1"] { _ = pair(gateway, balance, policy) }
+  )
+
+  expect Peers.codes.size == 4 and Set.of(Peers.codes).size == 4
+  expect Peers.codes.all(code => codec.from_hex(code)?.size == 16)
+}

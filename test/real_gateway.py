@@ -11,6 +11,7 @@ import threading
 STEPS = ["challenge", "confirmation", "code", "token"]
 heard = collections.defaultdict(list)
 connections = []
+codes = []
 
 
 class Gateway(http.server.BaseHTTPRequestHandler):
@@ -22,9 +23,11 @@ class Gateway(http.server.BaseHTTPRequestHandler):
         connections.append(self.client_address)
 
     def do_POST(self):
-        self.rfile.read(int(self.headers["Content-Length"]))
+        body = json.loads(self.rfile.read(int(self.headers["Content-Length"])))
         _, _, balance, step = self.path.split("/")
         heard[balance].append(step)
+        if step == "code":
+            codes.append(body["code"])
         is_first = heard[balance].count(step) == 1
         if (balance, step) == ("slow", "code") and is_first:
             with contextlib.suppress(ConnectionResetError):
@@ -101,6 +104,9 @@ result = run([f"B-{n}" for n in range(2000)], "--rounds", "2", "--pause", "0s")
 assert result.returncode == 0, result.stdout[-500:]
 assert result.stdout.endswith("2000 weighed (1744 paired, 256 reused), 0 failed\n")
 assert len(connections) < 100, f"{len(connections)} connections, so they aren't being kept alive"
+
+# No code came twice, even from different runs of the program.
+assert len(set(codes)) == len(codes) > 2000
 
 server.shutdown()
 server.server_close()
