@@ -1,9 +1,10 @@
-// The gateway's HTTP API, which README.md describes. Each call gives up once its `time_limit` has
+// The gateway's HTTP API, which README.md describes. Each call gives up once the time `due` has
 // passed, and sends nothing after that.
 import json { Json }
 import tasks
 import web
 import ./balances { BalanceId }
+import ./timing { time_until }
 import ./token { Token }
 
 const poll_interval = 500ms
@@ -42,8 +43,8 @@ data CodeReply is Json { code: Text }
 data TokenReply is Json { token: Text, lifetime_seconds: Seconds }
 type Seconds = Int where it >= 0
 
-pub fn Gateway.request_challenge(self, balance: BalanceId, time_limit: Duration) -> Challenge {
-  response = @post("/balances/{balance}/challenge", StepRequest {}, time_limit)
+pub fn Gateway.request_challenge(self, balance: BalanceId, due: MonotonicTime) -> Challenge {
+  response = @post("/balances/{balance}/challenge", StepRequest {}, due)
   Challenge(decode<ChallengeReply>(response).challenge)
 }
 
@@ -52,12 +53,11 @@ pub fn Gateway.await_confirmation(
   self,
   balance: BalanceId,
   challenge: Challenge,
-  time_limit: Duration,
+  due: MonotonicTime,
 ) {
-  due = Clock.monotonic() + time_limit
   request = StepRequest { challenge: Text(challenge) }
-  while @post("/balances/{balance}/confirmation", request, due - Clock.monotonic()).status == 202 {
-    _ = tasks.sleep(min(poll_interval, due - Clock.monotonic()))
+  while @post("/balances/{balance}/confirmation", request, due).status == 202 {
+    _ = tasks.sleep(min(poll_interval, time_until(due)))
   }
 }
 
@@ -67,10 +67,10 @@ pub fn Gateway.exchange_code(
   balance: BalanceId,
   challenge: Challenge,
   ours: Code,
-  time_limit: Duration,
+  due: MonotonicTime,
 ) -> Code {
   request = StepRequest { challenge: Text(challenge), code: Text(ours) }
-  Code(decode<CodeReply>(@post("/balances/{balance}/code", request, time_limit)).code)
+  Code(decode<CodeReply>(@post("/balances/{balance}/code", request, due)).code)
 }
 
 pub fn Gateway.request_token(
@@ -78,10 +78,10 @@ pub fn Gateway.request_token(
   balance: BalanceId,
   challenge: Challenge,
   theirs: Code,
-  time_limit: Duration,
+  due: MonotonicTime,
 ) -> Grant {
   request = StepRequest { challenge: Text(challenge), code: Text(theirs) }
-  reply = decode<TokenReply>(@post("/balances/{balance}/token", request, time_limit))
+  reply = decode<TokenReply>(@post("/balances/{balance}/token", request, due))
   token = Token.seal(reply.token) else fail Problem.bad_reply
   Grant { token, lifetime: Duration.from_seconds(reply.lifetime_seconds) }
 }
@@ -100,30 +100,46 @@ fn is_decimal(text: Str) -> Bool {
 
 fn is_digits(text: Str) -> Bool { text != "" and text.bytes.all(byte => byte.is_digit()) }
 
-pub fn Gateway.weigh(self, balance: BalanceId, token: Token, time_limit: Duration) -> Weighing {
-  claim before web.Client.send(_, _, request) {
-    request.timeout == time_limit and request.effect is :once
-  }
-
+pub fn Gateway.weigh(self, balance: BalanceId, token: Token, due: MonotonicTime) -> Weighing {
+  claim before web.Client.send(_, _, request) { request.effect is :once and ends_at(request, due) }
   claim web.Client.send.calls.size <= 1 and web.Http.send.calls.size <= 1
 
   auth = token.as_bearer(@url) catch _ { panic("`at` checked that this URL may have tokens") }
   api = web.Client { ..@api, auth }
-  decode<Weighing>(send(api, "/balances/{balance}/weighing", web.Request {}, time_limit))
+  decode<Weighing>(send(api, "/balances/{balance}/weighing", web.Request {}, due))
 }
 
 // ## Requests and replies
 
-fn Gateway.post(self, path: Url, request: StepRequest, time_limit: Duration) -> web.Response {
+fn Gateway.post(self, path: Url, request: StepRequest, due: MonotonicTime) -> web.Response {
   body = json.encode(request)
-  send(@api, path, web.Request { method: "POST", body: :json(body) }, time_limit)
+  send(@api, path, web.Request { method: "POST", body: :json(body) }, due)
 }
 
-fn send(api: web.Client, path: Url, request: web.Request, time_limit: Duration) -> web.Response {
+fn send(api: web.Client, path: Url, request: web.Request, due: MonotonicTime) -> web.Response {
+  claim before web.Client.send(_, _, sent) { ends_at(sent, due) }
+
+  // The clock is read after the reply. If it's past `due`, the reply is late whatever it says.
+  claim after web.Client.send returned _ { time_until(due) called }
+  claim if last time_until(due) returned left and left < 0s { fails Problem.too_slow }
+  claim if web.Client.send returned :timed_out { fails Problem.too_slow }
+
+  // A good reply that comes in time is accepted.
+  claim if last web.Client.send returned :response(response)
+      and response.ok()
+      and last time_until(due) returned left
+      and left >= 0s {
+    succeeds and identical(result, response)
+  }
+
+  time_limit = time_until(due)
   if time_limit <= 0s { fail Problem.too_slow }
 
   // Without `:once`, the client repeats a GET, token and all, if its kept-alive connection drops.
-  match api.send(path, web.Request { ..request, timeout: time_limit, effect: :once }) {
+  reply = api.send(path, web.Request { ..request, timeout: time_limit, effect: :once })
+  if time_until(due) < 0s { fail Problem.too_slow }
+
+  match take reply {
     :response(response) if response.ok() => response
     :response(response) => fail problem_of(response.status)
     :timed_out | :not_sent(:timed_out) | :truncated(_, :timed_out | :stalled | :out_of_time) =>
@@ -133,6 +149,11 @@ fn send(api: web.Client, path: Url, request: web.Request, time_limit: Duration) 
     :too_large(_, _) => fail Problem.bad_reply
     :lost(_) | :truncated(_, _) | :canceled(_) => fail Problem.connection_lost
   }
+}
+
+// Whether the clock has just shown time left before `due`, and the request is limited to that time.
+spec fn ends_at(request: web.Request, due: MonotonicTime) -> Bool {
+  last time_until(due) returned left and left > 0s and request.timeout == left
 }
 
 table problem_of(status: u16) -> Problem {

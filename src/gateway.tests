@@ -1,7 +1,9 @@
 // These tests script the gateway's bytes and their timing, on a simulated network.
 import client
 import fake_net
+import sim
 import test_peers { Step, response_steps, with_peers }
+import ./timing { due_in }
 
 with fake_net, Http = client.new_pool(quiet: true)
 
@@ -37,12 +39,13 @@ test "each call has the route and the body that README.md gives" {
     ok(`{"grams":"-0.0100","stable":false}`),
   ]
   requests = talk(replies, gateway => {
-    challenge = gateway.request_challenge("B 1", 1s)
-    gateway.await_confirmation("B 1", challenge, 1s)
-    theirs = gateway.exchange_code("B 1", challenge, Code("ours"), 1s)
-    grant = gateway.request_token("B 1", challenge, theirs, 1s)
+    challenge = gateway.request_challenge("B 1", due_in(1s))
+    gateway.await_confirmation("B 1", challenge, due_in(1s))
+    theirs = gateway.exchange_code("B 1", challenge, Code("ours"), due_in(1s))
+    grant = gateway.request_token("B 1", challenge, theirs, due_in(1s))
     expect grant.lifetime == 90s
-    expect gateway.weigh("B 1", grant.token, 1s) == Weighing { grams: "-0.0100", stable: false }
+    expect gateway.weigh("B 1", grant.token, due_in(1s))
+      == Weighing { grams: "-0.0100", stable: false }
   })
 
   expect requests.map(text => "{text.cut_text(" HTTP/").0} {text.cut_text("\r\n\r\n").1 else "?"}")
@@ -58,7 +61,9 @@ test "each call has the route and the body that README.md gives" {
 }
 
 fn expect_problem(reply: List<Step>, expected: Problem) {
-  _ = talk([reply], gateway => { expect gateway.weigh("B-1", any_token(), 1s) fails expected })
+  _ = talk([reply], gateway => {
+    expect gateway.weigh("B-1", any_token(), due_in(1s)) fails expected
+  })
 }
 
 test "a status says what went wrong" {
@@ -98,14 +103,19 @@ test "a grant needs a token that a header can carry, and a lifetime" {
     `{"token":"t0ken"}`,
   )
   _ = talk([ok(body)], gateway => {
-    expect gateway.request_token("B-1", Challenge("c1"), Code("theirs"), 1s) fails :bad_reply
+    expect gateway.request_token(
+      "B-1",
+      Challenge("c1"),
+      Code("theirs"),
+      due_in(1s),
+    ) fails :bad_reply
   })
 }
 
 test "all the polls for a confirmation share one time limit" {
   _ = talk(List.filled(3, response_steps(10, 202, "")), gateway => {
     start = Clock.monotonic()
-    expect gateway.await_confirmation("B-1", Challenge("c1"), 1200ms) fails :too_slow
+    expect gateway.await_confirmation("B-1", Challenge("c1"), due_in(1200ms)) fails :too_slow
     expect Clock.monotonic() - start == 1200ms
   })
 }
@@ -113,4 +123,30 @@ test "all the polls for a confirmation share one time limit" {
 test "tokens don't cross a network unencrypted" {
   expect at("http://gateway.example") fails Unencrypted {}
   _ = at("https://gateway.example")
+}
+
+// A provider that ignores a request's time limit.
+data TardyHttp { delay: Duration, status: u16 }
+
+TardyHttp is web.Http {
+  forward send_listed, send_public, count_try, new_call, read, write, finish, close
+  forward socket_headers, accept_socket, run_socket, receive, send_message, unsent_bytes
+  forward wait_until_sent, close_socket, wait_to_retry
+
+  fn send(self, _url: Url, _via: web.Route, _request: web.Request) -> web.Http.send {
+    _ = tasks.sleep(@delay)
+    :ok(web.reply(@status, `{"challenge":"c1"}`))
+  }
+}
+
+test "a reply that comes after the deadline is late, even if the HTTP client lets it through" {
+  sim.set_max_delay(0ms)  // The first reply comes exactly at the deadline.
+  gateway = at("http://127.0.0.1:80")
+  with Http = TardyHttp { delay: 1s, status: 200 } {
+    expect gateway.request_challenge("B-1", due_in(1s)) == Challenge("c1")
+  }
+
+  with Http = TardyHttp { delay: 1001ms, status: each(200, 403, 500) } {
+    expect gateway.request_challenge("B-1", due_in(1s)) fails :too_slow
+  }
 }

@@ -3,6 +3,7 @@ import codec
 import system { unquoted_line }
 import ./balances { BalanceId }
 import ./gateway { Code, Gateway, Problem }
+import ./timing { due_in }
 import ./token { Token }
 
 pub type Step = challenge | confirmation | code | token
@@ -79,24 +80,24 @@ fn attempt(gateway: Gateway, balance: BalanceId, policy: Policy) -> Session {
   claim Gateway.exchange_code.calls.size <= 1 and Gateway.request_token.calls.size <= 1
 
   deadlines = policy.deadlines
-  challenge = gateway.request_challenge(balance, deadlines.challenge) catch problem {
+  challenge = gateway.request_challenge(balance, due_in(deadlines.challenge)) catch problem {
     fail NotPaired { step: :challenge, problem }
   }
 
   Log.line(
     "{unquoted_line(balance)}: confirm the pairing on its display within {deadlines.confirmation}"
   )
-  gateway.await_confirmation(balance, challenge, deadlines.confirmation) catch problem {
+  gateway.await_confirmation(balance, challenge, due_in(deadlines.confirmation)) catch problem {
     fail NotPaired { step: :confirmation, problem }
   }
 
   ours = Code(codec.hex(Random.bytes(16)))
-  theirs = gateway.exchange_code(balance, challenge, ours, deadlines.code) catch problem {
+  theirs = gateway.exchange_code(balance, challenge, ours, due_in(deadlines.code)) catch problem {
     fail NotPaired { step: :code, problem }
   }
 
   asked_at = start_of_lifetime()
-  grant = gateway.request_token(balance, challenge, theirs, deadlines.token) catch problem {
+  grant = gateway.request_token(balance, challenge, theirs, due_in(deadlines.token)) catch problem {
     fail NotPaired { step: :token, problem }
   }
 
