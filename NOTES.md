@@ -32,6 +32,7 @@
 - A full cache drops the token that was used longest ago.
 - A balance that's listed twice is weighed twice.
 - A name can't be . or .., or contain a slash, a backslash or a control character. A list with such a
-  name, or with no names, is refused before any pairing.
+  name, or with no names, is refused before any pairing. A name that a server might still read as ..,
+  such as %2e%2e, is never sent, and fails just that balance.
 - A weight is printed with the digits that the balance gave. An unstable one is marked "(unstable)",
   and still counts as fetched. No other text from the gateway is ever printed.

@@ -32,6 +32,8 @@ pub fn at(url: Url) -> Gateway {
 }
 
 // ## The steps of pairing
+// Each step only asks its own route for its own balance, gives every request the step's own `due`,
+// and passes on any problem that `send` reports, such as a late reply.
 
 pub type Challenge = distinct Text
 pub type Code = distinct Text
@@ -44,7 +46,11 @@ data TokenReply is Json { token: Text, lifetime_seconds: Seconds }
 type Seconds = Int where it >= 0
 
 pub fn Gateway.request_challenge(self, balance: BalanceId, due: MonotonicTime) -> Challenge {
-  response = @post("/balances/{balance}/challenge", StepRequest {}, due)
+  claim before send(_, path, _, given) { path == path_to(balance, :challenge) and given == due }
+  claim send.calls.size <= 1
+  claim every send failed problem { fails problem }
+
+  response = @post(path_to(balance, :challenge), StepRequest {}, due)
   Challenge(decode<ChallengeReply>(response).challenge)
 }
 
@@ -55,8 +61,13 @@ pub fn Gateway.await_confirmation(
   challenge: Challenge,
   due: MonotonicTime,
 ) {
+  claim before send(_, path, _, given) { path == path_to(balance, :confirmation) and given == due }
+
+  claim every send failed problem { fails problem }
+  claim if succeeds { last send returned response and response.status != 202 }
+
   request = StepRequest { challenge: Text(challenge) }
-  while @post("/balances/{balance}/confirmation", request, due).status == 202 {
+  while @post(path_to(balance, :confirmation), request, due).status == 202 {
     _ = tasks.sleep(min(poll_interval, time_until(due)))
   }
 }
@@ -69,8 +80,12 @@ pub fn Gateway.exchange_code(
   ours: Code,
   due: MonotonicTime,
 ) -> Code {
+  claim before send(_, path, _, given) { path == path_to(balance, :code) and given == due }
+  claim send.calls.size <= 1
+  claim every send failed problem { fails problem }
+
   request = StepRequest { challenge: Text(challenge), code: Text(ours) }
-  Code(decode<CodeReply>(@post("/balances/{balance}/code", request, due)).code)
+  Code(decode<CodeReply>(@post(path_to(balance, :code), request, due)).code)
 }
 
 pub fn Gateway.request_token(
@@ -80,8 +95,20 @@ pub fn Gateway.request_token(
   theirs: Code,
   due: MonotonicTime,
 ) -> Grant {
+  claim before send(_, path, _, given) { path == path_to(balance, :token) and given == due }
+  claim send.calls.size <= 1
+  claim every send failed problem { fails problem }
+  claim if succeeds {
+    last send returned response
+      and last decode<TokenReply>(response) returned reply
+      and any Token.seal(text) returned some(token) {
+        text == reply.token and identical(result.token, token)
+      }
+      and result.lifetime == 1s * reply.lifetime_seconds
+  }
+
   request = StepRequest { challenge: Text(challenge), code: Text(theirs) }
-  reply = decode<TokenReply>(@post("/balances/{balance}/token", request, due))
+  reply = decode<TokenReply>(@post(path_to(balance, :token), request, due))
   token = Token.seal(reply.token) else fail Problem.bad_reply
   Grant { token, lifetime: Duration.from_seconds(reply.lifetime_seconds) }
 }
@@ -106,10 +133,14 @@ pub fn Gateway.weigh(self, balance: BalanceId, token: Token, due: MonotonicTime)
 
   auth = token.as_bearer(@url) catch _ { panic("`at` checked that this URL may have tokens") }
   api = web.Client { ..@api, auth }
-  decode<Weighing>(send(api, "/balances/{balance}/weighing", web.Request {}, due))
+  decode<Weighing>(send(api, path_to(balance, :weighing), web.Request {}, due))
 }
 
 // ## Requests and replies
+
+type Route = challenge | confirmation | code | token | weighing
+
+fn path_to(balance: BalanceId, route: Route) -> Url { "/balances/{balance}/{route.name}" }
 
 fn Gateway.post(self, path: Url, request: StepRequest, due: MonotonicTime) -> web.Response {
   body = json.encode(request)

@@ -60,6 +60,20 @@ test "each call has the route and the body that README.md gives" {
   expect requests[5].contains("authorization: Bearer t0ken\r\n")
 }
 
+test "a name can't change the rest of the path" {
+  (name, encoded) = each(("a?b#c", "a%3Fb%23c"), ("a%2fb", "a%252fb"), ("é +&", "%C3%A9%20%2B%26"))
+  requests =
+    talk([ok(`{"challenge":"c1"}`)], gateway => _ = gateway.request_challenge(name, due_in(1s)))
+  expect requests[0].starts_with("POST /balances/{encoded}/challenge HTTP/")
+}
+
+test "a name that a server might read as .. is never sent" {
+  name = each("%2e%2e", "..;")
+  _ = talk([], gateway => {
+    expect gateway.weigh(name, any_token(), due_in(1s)) fails :not_reached(_)
+  })
+}
+
 fn expect_problem(reply: List<Step>, expected: Problem) {
   _ = talk([reply], gateway => {
     expect gateway.weigh("B-1", any_token(), due_in(1s)) fails expected

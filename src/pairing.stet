@@ -29,6 +29,16 @@ pub fn pair(gateway: Gateway, balance: BalanceId, policy: Policy) -> Session {
   claim attempt.calls.size <= policy.max_attempts
   claim if fails NotPaired { problem: :too_slow, .. } { attempt.calls.size == policy.max_attempts }
 
+  // The session, or the reason that there's none, comes from an attempt for this balance.
+  claim before attempt(_, asked, given) { asked == balance and given == policy }
+  claim succeeds == attempt returned _
+  claim if succeeds {
+    any attempt returned session { identical(result, session) }
+  }
+
+  claim if fails NotPaired(failure) { attempt failed failure }
+  claim every attempt failed failure { failure.problem is :too_slow or fails failure }
+
   for _ in 1..policy.max_attempts {
     return attempt(gateway, balance, policy) catch NotPaired { step, problem: :too_slow } {
       Log.line(
@@ -55,6 +65,36 @@ fn attempt(gateway: Gateway, balance: BalanceId, policy: Policy) -> Session {
   claim before Gateway.request_token(_, asked, challenge, code, _) {
     last Gateway.exchange_code(_, asked, challenge, _, _) returned code
   }
+
+  // Each step has the whole of its own deadline, counted from just before it starts.
+  claim before Gateway.request_challenge(_, _, due) {
+    last due_in(policy.deadlines.challenge) returned due
+  }
+
+  claim before Gateway.await_confirmation(_, _, _, due) {
+    last due_in(policy.deadlines.confirmation) returned due
+  }
+
+  claim before Gateway.exchange_code(_, _, _, _, due) {
+    last due_in(policy.deadlines.code) returned due
+  }
+
+  claim before Gateway.request_token(_, _, _, _, due) {
+    last due_in(policy.deadlines.token) returned due
+  }
+
+  // A step that's late, or that fails in another way, ends the attempt and is named as the reason.
+  claim every Gateway.request_challenge failed problem {
+    fails NotPaired { step: :challenge, problem }
+  }
+
+  claim every Gateway.await_confirmation failed problem {
+    fails NotPaired { step: :confirmation, problem }
+  }
+
+  claim every Gateway.exchange_code failed problem { fails NotPaired { step: :code, problem } }
+  claim every Gateway.request_token failed problem { fails NotPaired { step: :token, problem } }
+  claim succeeds == Gateway.request_token returned _
 
   // Our code is 16 random bytes, drawn in this attempt.
   claim before Gateway.exchange_code(_, _, _, ours, _) {
