@@ -9,7 +9,7 @@ import settings
 import tasks
 import ./balances { BalanceId }
 import ./gateway { Gateway }
-import ./pairing { Attempts, Deadlines, Policy }
+import ./pairing { Attempts, Deadlines, Policy, Session, was_paired }
 import ./report
 import ./rounds { Lab }
 import ./token { Token }
@@ -26,6 +26,9 @@ claim never uses Gateway.request_token except [pairing.attempt]
 // sample.
 claim never uses Gateway.weigh except [weighing.weigh]
 claim never uses Token.as_bearer except [Gateway.weigh, gateway.at]
+
+// Cached or new, a session is exactly one that `attempt` returned earlier in this run.
+claim before weighing.weigh(_, session, _) { was_paired(session) }
 
 // Pairs lab balances through the gateway at GATEWAY_URL, and fetches a weighing from each.
 data Options {
@@ -90,6 +93,10 @@ fn read_list(file: cli.FileOrDash) -> List<BalanceId> {
 fn weigh_all(lab: Lab, list: [BalanceId], options: Options) -> Bool {
   var cache = TokenCache.new(options.cache_size), is_complete = true
   for round in 1..=options.rounds {
+    invariant every session: Session {
+      if cache.holds(session) { was_paired(session) }
+    }
+
     if round > 1 { _ = tasks.sleep(options.pause) }
     visits = rounds.run(lab, edit cache, list)
     if visits.any(visit => visit.outcome is not :weighed(_, _)) { is_complete = false }

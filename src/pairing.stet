@@ -13,11 +13,17 @@ pub data Policy { deadlines: Deadlines, max_attempts: Attempts, safety_margin: D
 
 pub data NotPaired { step: Step, problem: Problem }
 
-// Only `attempt` makes one, so a session shows that its balance finished pairing.
+// A session shows that its balance finished pairing. A rule in main.stet refuses to weigh with one
+// that `attempt` didn't make, or that has been changed since.
 pub type Session {
   pub readonly balance: BalanceId,
   pub readonly token: Token,
   pub readonly usable_until: MonotonicTime,  // the token's expiry, less the safety margin
+}
+
+// Whether an attempt has returned this very session, with the same token and the same end.
+pub spec fn was_paired(session: Session) -> Bool {
+  any attempt returned made { identical(made, session) }
 }
 
 pub fn pair(gateway: Gateway, balance: BalanceId, policy: Policy) -> Session {
@@ -32,9 +38,7 @@ pub fn pair(gateway: Gateway, balance: BalanceId, policy: Policy) -> Session {
   // The session, or the reason that there's none, comes from an attempt for this balance.
   claim before attempt(_, asked, given) { asked == balance and given == policy }
   claim succeeds == attempt returned _
-  claim if succeeds {
-    any attempt returned session { identical(result, session) }
-  }
+  claim if succeeds { was_paired(result) }
 
   claim if fails NotPaired(failure) { attempt failed failure }
   claim every attempt failed failure { failure.problem is :too_slow or fails failure }

@@ -1,7 +1,7 @@
 // A round fetches one weighing from each balance on a list, and pairs those that need it.
 import ./balances { BalanceId }
 import ./gateway { Gateway, Weighing }
-import ./pairing { NotPaired, Policy }
+import ./pairing { NotPaired, Policy, Session, was_paired }
 import ./token_cache { TokenCache }
 import ./weighing { NotWeighed }
 
@@ -21,14 +21,24 @@ pub fn run(lab: Lab, edit cache: TokenCache, list: [BalanceId]) -> List<Visit> {
   // The result has each balance once for each time that it's listed, in the list's order.
   claim result.size == list.size and every at, balance in list { result[at].balance == balance }
 
+  // Every session that's used or kept was cached already, or comes from a pairing in this round.
+  claim before weighing.weigh(_, session, _) { (old cache).holds(session) or was_paired(session) }
+  claim only_gains_paired(cache, old cache)
+
   // Cached tokens are used before any balance is paired. Otherwise they could expire while someone
   // walks to a display, and in a lab that's larger than the cache, each would be pushed out just
   // before its turn.
   var early = List<Outcome?>()
-  for balance in list { early.push(reuse_token(lab, edit cache, balance)) }
+  for balance in list {
+    invariant only_gains_paired(cache, old cache)
+
+    early.push(reuse_token(lab, edit cache, balance))
+  }
 
   var visits = List<Visit>()
   for at, balance in list {
+    invariant only_gains_paired(cache, old cache)
+
     // The cache is asked again for the sake of a balance that's listed twice.
     outcome = early[at]
       else reuse_token(lab, edit cache, balance)
@@ -42,6 +52,8 @@ pub fn run(lab: Lab, edit cache: TokenCache, list: [BalanceId]) -> List<Visit> {
 // Returns none if the balance has to be paired.
 fn reuse_token(lab: Lab, edit cache: TokenCache, balance: BalanceId) -> Outcome? {
   claim before Gateway.weigh(_, asked, _, _) { asked == balance }
+  claim before weighing.weigh(_, session, _) { (old cache).holds(session) }
+  claim only_gains_paired(cache, old cache)
 
   session = try cache.find(balance, Clock.monotonic())
   reading = weighing.weigh(lab.gateway, session, lab.weighing_deadline) catch failure {
@@ -58,6 +70,9 @@ fn pair_and_weigh(lab: Lab, edit cache: TokenCache, balance: BalanceId) -> Outco
     asked == balance and Gateway.request_token(_, balance, _, _, _) returned _
   }
 
+  claim before weighing.weigh(_, session, _) { was_paired(session) }
+  claim only_gains_paired(cache, old cache)
+
   session = Frozen.of(pairing.pair(lab.gateway, balance, lab.policy)) catch failure {
     return :not_paired(failure)
   }
@@ -72,3 +87,9 @@ fn pair_and_weigh(lab: Lab, edit cache: TokenCache, balance: BalanceId) -> Outco
 }
 
 fn is_token_spent(failure: NotWeighed) -> Bool { failure is :token_ran_out | :failed(:refused) }
+
+spec fn only_gains_paired(cache: TokenCache, earlier: TokenCache) -> Bool {
+  every session: Session {
+    if cache.holds(session) { earlier.holds(session) or was_paired(session) }
+  }
+}

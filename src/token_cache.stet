@@ -13,8 +13,13 @@ pub type TokenCache { sessions: Lru<BalanceId, Frozen<Session>>, pub readonly ca
     and lru.is_within_limits(@sessions)
     and @sessions.max_entries == @capacity
 
+pub spec fn TokenCache.holds(self, session: Session) -> Bool {
+  any entry in @sessions.entries { identical(entry.value, session) }
+}
+
 pub fn TokenCache.new(capacity: Capacity) -> TokenCache {
   claim result.capacity == capacity
+  claim every session: Session { not result.holds(session) }
 
   // Only the number of sessions is limited, so they weigh nothing.
   TokenCache { sessions: Lru.new(max_entries: capacity, max_weight: 0), capacity }
@@ -22,15 +27,28 @@ pub fn TokenCache.new(capacity: Capacity) -> TokenCache {
 
 // Returns the balance's session if its token may still be sent, and drops it otherwise.
 pub fn TokenCache.find(edit self, balance: BalanceId, now: MonotonicTime) -> Frozen<Session>? {
-  claim if result is some(session) { session.balance == balance }
+  claim if result is some(session) { session.balance == balance and (old self).holds(session) }
+  claim every kept: Session {
+    if @holds(kept) { (old self).holds(kept) }
+  }
 
   @sessions.get(balance, now)
 }
 
 // A full cache drops the session that was used longest ago, but not for one that's already useless.
 pub fn TokenCache.keep(edit self, session: Frozen<Session>, now: MonotonicTime) {
+  claim every kept: Session {
+    if @holds(kept) { (old self).holds(kept) or identical(kept, session) }
+  }
+
   if now >= session.usable_until { return }
   _ = @sessions.put(session.balance, session, weight: 0, expires: session.usable_until)
 }
 
-pub fn TokenCache.forget(edit self, balance: BalanceId) { @sessions.remove(balance) }
+pub fn TokenCache.forget(edit self, balance: BalanceId) {
+  claim every kept: Session {
+    if @holds(kept) { (old self).holds(kept) }
+  }
+
+  @sessions.remove(balance)
+}
