@@ -30,6 +30,27 @@ claim never uses Token.as_bearer except [Gateway.weigh, gateway.at]
 // Cached or new, a session is exactly one that `attempt` returned earlier in this run.
 claim before weighing.weigh(_, session, _) { was_paired(session) }
 
+// The deadlines, the margin and the limits that the other claims speak of are the technician's.
+claim before pairing.attempt(_, _, policy) {
+  any cli.read<Options> returned options {
+    policy.deadlines.challenge == options.challenge_deadline
+      and policy.deadlines.confirmation == options.confirmation_deadline
+      and policy.deadlines.code == options.code_deadline
+      and policy.deadlines.token == options.token_deadline
+      and policy.max_attempts == options.attempts
+      and policy.safety_margin == options.margin
+  }
+}
+
+claim before weighing.weigh(_, _, deadline) {
+  any cli.read<Options> returned options { deadline == options.weighing_deadline }
+}
+
+claim before TokenCache.new(capacity) {
+  TokenCache.new never called
+    and any cli.read<Options> returned options { capacity == options.cache_size }
+}
+
 // Pairs lab balances through the gateway at GATEWAY_URL, and fetches a weighing from each.
 data Options {
   list: cli.FileOrDash,                   // the balances' names, one on each line

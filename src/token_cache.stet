@@ -12,6 +12,7 @@ pub type TokenCache { sessions: Lru<BalanceId, Frozen<Session>>, pub readonly ca
   claim lru.is_well_formed(@sessions)
     and lru.is_within_limits(@sessions)
     and @sessions.max_entries == @capacity
+  claim every method { @capacity == old @capacity }
 
 pub spec fn TokenCache.holds(self, session: Session) -> Bool {
   any entry in @sessions.entries { identical(entry.value, session) }

@@ -15,6 +15,11 @@ pub fn weigh(gateway: Gateway, session: Session, deadline: Duration) -> Weighing
       and due <= session.usable_until
   }
 
+  // It has the whole of its own deadline, unless the token runs out first.
+  claim before Gateway.weigh(_, _, _, due) {
+    last due_in(deadline) returned own_end and due == min(own_end, session.usable_until)
+  }
+
   claim if succeeds { last Gateway.weigh returned result }
 
   if time_until(session.usable_until) <= 0s { fail NotWeighed.token_ran_out }
