@@ -131,6 +131,20 @@ pub fn Gateway.weigh(self, balance: BalanceId, token: Token, due: MonotonicTime)
   claim before web.Client.send(_, _, request) { request.effect is :once and ends_at(request, due) }
   claim web.Client.send.calls.size <= 1 and web.Http.send.calls.size <= 1
 
+  // The request is for this balance, with this token, and the weight is read from its reply.
+  claim before send(api, path, _, _) {
+    path == path_to(balance, :weighing)
+      and any Token.as_bearer(sent, _) returned auth {
+        identical(sent, token) and identical(api.auth, some(auth))
+      }
+  }
+
+  claim if succeeds {
+    last send returned response and last decode<Weighing>(response) returned result
+  }
+
+  claim every send failed problem { fails problem }
+
   auth = token.as_bearer(@url) catch _ { panic("`at` checked that this URL may have tokens") }
   api = web.Client { ..@api, auth }
   decode<Weighing>(send(api, path_to(balance, :weighing), web.Request {}, due))
@@ -149,6 +163,16 @@ fn Gateway.post(self, path: Url, request: StepRequest, due: MonotonicTime) -> we
 
 fn send(api: web.Client, path: Url, request: web.Request, due: MonotonicTime) -> web.Response {
   claim before web.Client.send(_, _, sent) { ends_at(sent, due) }
+
+  claim before web.Client.send(client, asked, sent) {
+    identical(client, api) and asked == path and identical(sent.body, request.body)
+  }
+
+  claim if succeeds {
+    last web.Client.send returned :response(response)
+      and response.ok()
+      and identical(result, response)
+  }
 
   // The clock is read after the reply. If it's past `due`, the reply is late whatever it says.
   claim after web.Client.send returned _ { time_until(due) called }

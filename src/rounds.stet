@@ -21,6 +21,8 @@ pub fn run(lab: Lab, edit cache: TokenCache, list: [BalanceId]) -> List<Visit> {
   // The result has each balance once for each time that it's listed, in the list's order.
   claim result.size == list.size and every at, balance in list { result[at].balance == balance }
 
+  claim every visit in result { is_outcome_of(visit.balance, visit.outcome) }
+
   // Every session that's used or kept was cached already, or comes from a pairing in this round.
   claim before weighing.weigh(_, session, _) { (old cache).holds(session) or was_paired(session) }
   claim only_gains_paired(cache, old cache)
@@ -30,6 +32,10 @@ pub fn run(lab: Lab, edit cache: TokenCache, list: [BalanceId]) -> List<Visit> {
   // before its turn.
   var early = List<Outcome?>()
   for balance in list {
+    invariant every at, outcome in early {
+      if outcome is some(found) { is_outcome_of(list[at], found) }
+    }
+
     invariant only_gains_paired(cache, old cache)
 
     early.push(reuse_token(lab, edit cache, balance))
@@ -37,6 +43,11 @@ pub fn run(lab: Lab, edit cache: TokenCache, list: [BalanceId]) -> List<Visit> {
 
   var visits = List<Visit>()
   for at, balance in list {
+    invariant every visit in visits { is_outcome_of(visit.balance, visit.outcome) }
+    invariant every i, outcome in early {
+      if outcome is some(found) { is_outcome_of(list[i], found) }
+    }
+
     invariant only_gains_paired(cache, old cache)
 
     // The cache is asked again for the sake of a balance that's listed twice.
@@ -54,6 +65,7 @@ fn reuse_token(lab: Lab, edit cache: TokenCache, balance: BalanceId) -> Outcome?
   claim before Gateway.weigh(_, asked, _, _) { asked == balance }
   claim before weighing.weigh(_, session, _) { (old cache).holds(session) }
   claim only_gains_paired(cache, old cache)
+  claim if result is some(outcome) { is_outcome_of(balance, outcome) and is_reused(outcome) }
 
   session = try cache.find(balance, Clock.monotonic())
   reading = weighing.weigh(lab.gateway, session, lab.weighing_deadline) catch failure {
@@ -72,6 +84,7 @@ fn pair_and_weigh(lab: Lab, edit cache: TokenCache, balance: BalanceId) -> Outco
 
   claim before weighing.weigh(_, session, _) { was_paired(session) }
   claim only_gains_paired(cache, old cache)
+  claim is_outcome_of(balance, result) and not is_reused(result)
 
   session = Frozen.of(pairing.pair(lab.gateway, balance, lab.policy)) catch failure {
     return :not_paired(failure)
@@ -87,6 +100,21 @@ fn pair_and_weigh(lab: Lab, edit cache: TokenCache, balance: BalanceId) -> Outco
 }
 
 fn is_token_spent(failure: NotWeighed) -> Bool { failure is :token_ran_out | :failed(:refused) }
+
+// Whether this weight or this reason came from weighing or pairing this very balance.
+spec fn is_outcome_of(balance: BalanceId, outcome: Outcome) -> Bool {
+  match outcome {
+    :weighed(_, reading) => Gateway.weigh(_, balance, _, _) returned reading
+    :not_weighed(_, reason) => any weighing.weigh(_, session, _) failed failure {
+      session.balance == balance and failure == reason
+    }
+    :not_paired(reason) => pairing.pair(_, balance, _) failed reason
+  }
+}
+
+spec fn is_reused(outcome: Outcome) -> Bool {
+  outcome is :weighed(:reused, _) | :not_weighed(:reused, _)
+}
 
 spec fn only_gains_paired(cache: TokenCache, earlier: TokenCache) -> Bool {
   every session: Session {

@@ -21,6 +21,10 @@ pub fn weigh(gateway: Gateway, session: Session, deadline: Duration) -> Weighing
   }
 
   claim if succeeds { last Gateway.weigh returned result }
+  claim if fails NotWeighed.failed(problem) { Gateway.weigh failed problem }
+  claim if fails NotWeighed.token_ran_out {
+    last time_until(session.usable_until) returned left and left <= 0s
+  }
 
   if time_until(session.usable_until) <= 0s { fail NotWeighed.token_ran_out }
 
