@@ -51,6 +51,9 @@ claim before TokenCache.new(capacity) {
     and any cli.read<Options> returned options { capacity == options.cache_size }
 }
 
+// The list that's weighed is the one that was read.
+claim before rounds.run(_, _, list) { balances.parse_list returned list }
+
 // Pairs lab balances through the gateway at GATEWAY_URL, and fetches a weighing from each.
 data Options {
   list: cli.FileOrDash,                   // the balances' names, one on each line
@@ -112,6 +115,21 @@ fn read_list(file: cli.FileOrDash) -> List<BalanceId> {
 
 // Returns whether every weighing was fetched.
 fn weigh_all(lab: Lab, list: [BalanceId], options: Options) -> Bool {
+  // Each round visits the whole list, and its report is written before the next one starts.
+  claim before rounds.run(_, _, visited) {
+    visited == list and io.write_stdout.calls.size == rounds.run.calls.size
+  }
+
+  claim before io.write_stdout(text) {
+    last rounds.run returned visits and text.ends_with(report.of_round(visits))
+  }
+
+  claim if succeeds { io.write_stdout.calls.size == options.rounds }
+  claim if succeeds {
+    result
+      == every rounds.run returned visits { visits.all(visit => visit.outcome is :weighed(_, _)) }
+  }
+
   var cache = TokenCache.new(options.cache_size), is_complete = true
   for round in 1..=options.rounds {
     invariant every session: Session {

@@ -6,8 +6,10 @@ import ./weighing { NotWeighed }
 
 // Has a line for each balance, and then the totals.
 pub fn of_round(visits: [Visit]) -> Text {
+  claim result.bytes.starts_with(visits.flat_map(visit => line_for(visit).bytes))
+
   var report = ""
-  for visit in visits { report.add("{visit.balance}: {describe(visit.outcome)}\n") }
+  for visit in visits { report.add(line_for(visit)) }
 
   paired = visits.count(visit => visit.outcome is :weighed(:paired, _))
   reused = visits.count(visit => visit.outcome is :weighed(:reused, _))
@@ -15,7 +17,21 @@ pub fn of_round(visits: [Visit]) -> Text {
   report + "{weighed} weighed ({paired} paired, {reused} reused), {visits.size - weighed} failed\n"
 }
 
+fn line_for(visit: Visit) -> Text {
+  claim result == "{visit.balance}: {describe(visit.outcome)}\n"
+
+  "{visit.balance}: {describe(visit.outcome)}\n"
+}
+
 fn describe(outcome: Outcome) -> Text {
+  // A failure can't be mistaken for a weight, and a weight has the balance's own digits.
+  claim result.starts_with("FAILED") == (outcome is not :weighed(_, _))
+  claim if outcome is :weighed(_, reading) {
+    result.ends_with(
+      if reading.stable { ", {reading.grams} g" } else { ", {reading.grams} g (unstable)" }
+    )
+  }
+
   match outcome {
     :weighed(access, reading) => "{access_text(access)}, {weight_text(reading)}"
     :not_weighed(access, failure) =>
