@@ -3,6 +3,8 @@ import fake_net
 import tasks
 import server/scenarios { Peers }
 import ./fake_lab { FakeLab, Quirk, policy, steps_of, with_gateway }
+import ./gateway { Problem }
+import ./pairing { Step }
 
 with fake_net, Http = client.new_pool(quiet: true), Peers = FakeLab {}
 
@@ -125,4 +127,100 @@ test "the rules hold whatever the gateway does" (
     // No balance is reported with another's weight.
     if outcomes[at] is :weighed(_, weight) { expect weight.grams == "{Int(name)}.00" }
   }
+}
+
+// ## A plain model of SPEC.md and NOTES.md
+
+table problem_from(trouble: Trouble) -> Problem? {
+  :prompt or :slow    => none
+  :silent or :expired => :too_slow
+  :refused            => :refused
+  :broken             => :bad_status(500)
+  :hang_up            => :connection_lost
+}
+
+data Model {
+  troubles: List<(Name, Route, Trouble)>,
+  capacity: Int,
+  cached: List<Name> = [],  // the one that was used longest ago is first
+  sent: List<Text> = [],
+}
+
+fn Model.ask(edit self, name: Name, route: Route) -> Problem? {
+  @sent.push("{name.id} {route}")
+  at = try @troubles.find_where(next => next.0 == name and next.1 == route)
+  problem_from(@troubles.remove(at).2)
+}
+
+fn Model.attempt(edit self, name: Name) -> NotPaired? {
+  for at, step in Step.all {
+    if @ask(name, Route.all[at]) is some(problem) { return NotPaired { step, problem } }
+  }
+
+  none
+}
+
+fn Model.weigh(edit self, name: Name, access: Access) -> Outcome {
+  @cached.retain(other => other != name)
+  @cached.push(name)
+  if @cached.size > @capacity { _ = @cached.remove(0) }
+
+  problem = @ask(name, :weighing)
+    else return :weighed(access, Weighing { grams: "{Int(name)}", stable: true })
+  if problem is :refused { _ = @cached.pop() }
+  :not_weighed(access, :failed(problem))
+}
+
+fn Model.reuse(edit self, name: Name) -> Outcome? {
+  if not @cached.has(name) { return none }
+  outcome = @weigh(name, :reused)
+  if outcome is :not_weighed(_, :failed(:refused)) { none } else { outcome }
+}
+
+fn Model.pair(edit self, name: Name, attempts_left: Int = 3) -> Outcome {
+  failure = @attempt(name) else return @weigh(name, :paired)
+  if failure.problem is :too_slow and attempts_left > 1 {
+    @pair(name, attempts_left - 1)
+  } else {
+    :not_paired(failure)
+  }
+}
+
+fn Model.round(edit self, names: [Name]) -> List<Visit> {
+  early = names.map(name => @reuse(name))
+  List.filled_by(names.size, at => Visit {
+    balance: names[at].id,
+    outcome: early[at] else @reuse(names[at]) else @pair(names[at]),
+  })
+}
+
+// With these limits, three rounds take far less than the five hours that a token lasts here.
+type Names = List<Name> where it.size <= 8
+type Troubles = List<(Name, Route, Trouble)> where it.size <= 40
+
+test "every request, weight and reason is the one that the model gives" (
+  names: Names,
+  troubles: Troubles,
+  tokens_expire: [Bool; 3],
+  capacity: Few,
+) {
+  Peers.lifetime_seconds = 5 * 3600
+  for name in Name.all { Peers.grams[name.id] = "{Int(name)}" }
+  for (name, route, trouble) in troubles {
+    Peers.quirks.get_or_insert("{name.id} {route}", []).push(trouble.quirk)
+  }
+
+  with_gateway(gateway => {
+    lab = Lab { gateway, policy, weighing_deadline: 10s }
+    var cache = TokenCache.new(capacity), model = Model { troubles, capacity }
+    for is_long_pause in tokens_expire {
+      if is_long_pause {
+        _ = tasks.sleep(5h)
+        model.cached.clear()
+      }
+
+      expect run(lab, edit cache, names.map(name => name.id)) == model.round(names)
+      expect Peers.heard == model.sent
+    }
+  })
 }
