@@ -13,7 +13,8 @@ pub const policy = Policy {
 }
 
 // How the gateway treats one request. With `:late`, it does the work at once and delays its reply.
-pub type Quirk = prompt | late(Duration) | status(Int) | hang_up
+// With `:garbled`, its reply lacks the last byte of the JSON.
+pub type Quirk = prompt | late(Duration) | status(Int) | hang_up | garbled
 
 data Handshake { challenge: Text, next: Text }
 pub data Issued { balance: Text, expires: MonotonicTime }
@@ -44,6 +45,7 @@ pub FakeLab is Peers {
       // A careless gateway quotes the token in its errors.
       :status(status) => FakeResponse { status, body: request.header("authorization") else "" }
       :hang_up => FakeResponse { status: 0 }
+      :garbled => FakeResponse { body: @serve(balance, route, request).body.trim_suffix("}") }
     }
   }
 }

@@ -107,6 +107,11 @@ pub fn Gateway.request_token(
       and result.lifetime == 1s * reply.lifetime_seconds
   }
 
+  // The reply holds the token in the clear, so nothing is printed here, and no problem quotes it.
+  claim never uses Log except [web.Http]
+  claim never uses Stdout except [web.Http]
+  claim if fails Problem(problem) { problem is :bad_reply or send failed problem }
+
   request = StepRequest { challenge: Text(challenge), code: Text(theirs) }
   reply = decode<TokenReply>(@post(path_to(balance, :token), request, due))
   token = Token.seal(reply.token) else fail Problem.bad_reply
@@ -145,6 +150,11 @@ pub fn Gateway.weigh(self, balance: BalanceId, token: Token, due: MonotonicTime)
 
   claim every send failed problem { fails problem }
 
+  // The reply may quote the token.
+  claim never uses Log except [web.Http]
+  claim never uses Stdout except [web.Http]
+  claim if fails Problem(problem) { problem is :bad_reply or send failed problem }
+
   auth = token.as_bearer(@url) catch _ { panic("`at` checked that this URL may have tokens") }
   api = web.Client { ..@api, auth }
   decode<Weighing>(send(api, path_to(balance, :weighing), web.Request {}, due))
@@ -178,6 +188,9 @@ fn send(api: web.Client, path: Url, request: web.Request, due: MonotonicTime) ->
   claim after web.Client.send returned _ { time_until(due) called }
   claim if last time_until(due) returned left and left < 0s { fails Problem.too_slow }
   claim if web.Client.send returned :timed_out { fails Problem.too_slow }
+
+  // The only problem that holds any text is for a request that wasn't sent, and so had no reply.
+  claim if fails Problem.not_reached(_) { last web.Client.send returned :not_sent(_) | :invalid(_) }
 
   // A good reply that comes in time is accepted.
   claim if last web.Client.send returned :response(response)

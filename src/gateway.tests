@@ -104,6 +104,21 @@ test "a connection that breaks is lost" {
   expect_problem([Step { action: each(test_peers.Action.close, :reset) }], :connection_lost)
 }
 
+test "a reply that isn't HTTP, or is too large, is never quoted" {
+  (reply, problem) = each(
+    ("t0ken\r\n\r\n", Problem.connection_lost),
+    ("HTTP/1.1 200 OK\r\nt0ken\r\n\r\n", Problem.bad_reply),
+    ("HTTP/1.1 200 OK\r\ntransfer-encoding: chunked\r\n\r\nt0ken\r\n", Problem.connection_lost),
+    ("HTTP/1.1 200 t0ken\r\ncontent-length: 99999999\r\n\r\nt0ken", Problem.bad_reply),
+  )
+  expect_problem([test_peers.send(10, reply), Step { action: :close }], problem)
+}
+
+test "a redirect isn't followed with the token" {
+  reply = "HTTP/1.1 307 Moved\r\nlocation: /balances/B-2/weighing\r\ncontent-length: 0\r\n\r\n"
+  expect_problem([test_peers.send(10, reply)], :bad_status(307))
+}
+
 test "a weight has to be a decimal number" {
   grams = each("", "-", "1.", ".5", "1.2.3", "--1", "1e3", "t0ken")
   expect_problem(ok(json.object().put("grams", grams).put("stable", true).finish()), :bad_reply)

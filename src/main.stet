@@ -7,6 +7,7 @@ import error
 import io
 import settings
 import tasks
+import web
 import ./balances { BalanceId }
 import ./gateway { Gateway }
 import ./pairing { Attempts, Deadlines, Policy, Session, was_paired }
@@ -26,6 +27,18 @@ claim never uses Gateway.request_token except [pairing.attempt]
 // sample.
 claim never uses Gateway.weigh except [weighing.weigh]
 claim never uses Token.as_bearer except [Gateway.weigh, gateway.at]
+claim never uses web.bearer_from_secret except [Token.as_bearer]
+
+// There's no other way to the gateway, so no request goes without a deadline.
+claim never uses network except [gateway.send]
+
+claim never uses gateway.send except [
+  Gateway.request_challenge,
+  Gateway.await_confirmation,
+  Gateway.exchange_code,
+  Gateway.request_token,
+  Gateway.weigh,
+]
 
 // Cached or new, a session is exactly one that `attempt` returned earlier in this run.
 claim before weighing.weigh(_, session, _) { was_paired(session) }

@@ -105,6 +105,7 @@ test "each failure has its reason, and never shows the token that the gateway qu
       "pair at the code step: the deadline was missed, and no attempts are left",
     ),
     ("token", Quirk.status(403), "pair at the token step: the gateway refused"),
+    ("token", Quirk.garbled, "pair at the token step: the gateway's reply couldn't be read"),
     ("token", Quirk.hang_up, "pair at the token step: the connection to the gateway was lost"),
     ("weighing", Quirk.status(401), "weigh (paired): the token was rejected"),
     ("weighing", Quirk.status(500), "weigh (paired): the gateway responded with status 500"),
