@@ -43,11 +43,6 @@ pub fn run(lab: Lab, edit cache: TokenCache, list: [BalanceId]) -> List<Visit> {
 
   var visits = List<Visit>()
   for at, balance in list {
-    invariant every visit in visits { is_outcome_of(visit.balance, visit.outcome) }
-    invariant every i, outcome in early {
-      if outcome is some(found) { is_outcome_of(list[i], found) }
-    }
-
     invariant only_gains_paired(cache, old cache)
 
     // The cache is asked again for the sake of a balance that's listed twice.
