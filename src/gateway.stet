@@ -10,6 +10,8 @@ import ./token { Token }
 const poll_interval = 500ms
 
 pub type Gateway { url: Url, api: web.Client }
+  // A request's time limit doesn't cover the wait for its turn under a rate limit.
+  claim @api.max_rate is none
 
 // Problems are printed, so none of them holds text from a reply, which might quote a token.
 pub type Problem =
@@ -133,7 +135,14 @@ fn is_decimal(text: Str) -> Bool {
 fn is_digits(text: Str) -> Bool { text != "" and text.bytes.all(byte => byte.is_digit()) }
 
 pub fn Gateway.weigh(self, balance: BalanceId, token: Token, due: MonotonicTime) -> Weighing {
-  claim before web.Client.send(_, _, request) { request.effect is :once and ends_at(request, due) }
+  // The token is sent once, and isn't held back by a rate limit or taken elsewhere by a redirect.
+  claim before web.Client.send(client, _, request) {
+    ends_at(request, due)
+      and request.effect is :once
+      and client.max_rate is none
+      and request.max_redirects == 0
+  }
+
   claim web.Client.send.calls.size <= 1 and web.Http.send.calls.size <= 1
 
   // The request is for this balance, with this token, and the weight is read from its reply.
@@ -172,7 +181,9 @@ fn Gateway.post(self, path: Url, request: StepRequest, due: MonotonicTime) -> we
 }
 
 fn send(api: web.Client, path: Url, request: web.Request, due: MonotonicTime) -> web.Response {
+  // Nothing sleeps between the look at the clock and the request.
   claim before web.Client.send(_, _, sent) { ends_at(sent, due) }
+  claim never uses tasks except [web.Client.send]
 
   claim before web.Client.send(client, asked, sent) {
     identical(client, api) and asked == path and identical(sent.body, request.body)
