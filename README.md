@@ -35,20 +35,38 @@ Each path begins with `/balances/NAME`. GATEWAY_URL has to be https, unless it's
 401 and 403 are refusals, 404 is an unknown balance, and 408, 410 and 504 count as a missed deadline.
 
 ## What's proved and what's tested
-Proved:
-- A request with a token only starts if the clock shows time left before the token's expiry less the
-  margin, and its time limit is no more than that time. That the HTTP client then sends nothing
-  after the limit is only tested.
-- Every attempt at pairing begins at the first step, and takes each later step only once the one
-  before it has succeeded. A step that's found to be late starts a new attempt, until none are left.
-  Noticing that it's late is only tested.
-- A balance is only asked for a weighing with a token that its own final step returned. For a cached
-  token this also rests on the compiler, which lets only the pairing module make a session.
-- The cache never holds more tokens than its size, and never gives one balance another's token.
-- A round has a result for each name on the list, in order.
+The proofs stop at the HTTP client. They cover what it's asked to send, and what's done with its
+answers. The deadlines, the margin, the attempts and the cache's size in them are proved to be those
+of the options.
 
-The compiler refuses to print or log a sealed token, and only one function can unseal it, to make the
-request's header. That a token doesn't leak from the gateway's raw reply is only tested.
+Proved, in the order of the rules in NOTES.md:
+1. A request with a token, cached or new, only starts if the clock shows time left before the token's
+   expiry less the margin, and its time limit is no more than that time. The client is asked to send
+   it once, and to follow no redirect. That it obeys, and sends nothing after the limit, is only
+   tested: with a slow connection, a slow TLS handshake and a dropped connection. Its timer starts a
+   moment after the clock is read, and the margin has to cover that moment and the time in transit.
+2. Every attempt at pairing begins at the first step, and takes each later step only once the one
+   before it has succeeded. Each step gets its own deadline, which all the polls for a confirmation
+   share. The clock is read after every reply, and one that's past the deadline is late whatever it
+   says. A late step starts a new attempt, until none are left. That a silent gateway is given up on
+   in time, and that 408, 410 and 504 count as late, is only tested.
+3. A balance is only asked for a weighing with a token that its own final step returned earlier in
+   the run. No code can weigh with a session that it made up or extended, even by way of the cache.
+   How a balance's name is spelled in a path is only tested.
+4. The compiler refuses to print or log a sealed token. Only src/token.stet can unseal one, and only
+   one function there can make a header of it. The two calls whose replies may hold a token print
+   nothing, and their failures hold no text from a reply. That a weight can only be a decimal number
+   is checked at run time. That the HTTP client logs no token is only tested.
+5. There's one cache. It never holds more tokens than its size, and never gives one balance another's.
+6. Each round prints a line for each name on the list, in order. Its weight, or its reason, comes
+   from weighing or pairing that same balance in that round, and it says FAILED after the name just
+   when there's no weight. The wording of the reasons, the totals, and that a name that's listed
+   twice is weighed twice, are only tested.
 
-The rest is only tested, against a scripted gateway, under injected faults, and over a real socket:
-reusing tokens, reading the list, the options and the replies, and the report's weights and reasons.
+It's also proved that each attempt draws 16 random bytes for its code. That those are what's sent,
+and that they differ from run to run, is only tested.
+
+The rest is only tested: reusing and dropping tokens, reading the list, the options and the replies,
+and the exit codes. The tests use a scripted gateway, with and without kept-alive connections, a
+plain model that predicts every request and result, injected faults, and real sockets over http and
+https. The program has never been run against a real gateway.
