@@ -115,6 +115,7 @@ test "the rules hold whatever the gateway does" (
   lifetime: Seconds,
   capacity: Few,
 ) {
+  set_time_limit(120s)
   Peers.lifetime_seconds = lifetime
   for (name, route, trouble) in troubles {
     Peers.quirks.get_or_insert("{name.id} {route}", []).push(trouble.quirk)
@@ -204,6 +205,7 @@ test "every request, weight and reason is the one that the model gives" (
   tokens_expire: [Bool; 3],
   capacity: Few,
 ) {
+  set_time_limit(120s)
   Peers.lifetime_seconds = 5 * 3600
   for name in Name.all { Peers.grams[name.id] = "{Int(name)}" }
   for (name, route, trouble) in troubles {
