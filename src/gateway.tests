@@ -119,6 +119,27 @@ test "a redirect isn't followed with the token" {
   expect_problem([test_peers.send(10, reply)], :bad_status(307))
 }
 
+// Sends a weight after 10 ms, and leaves the connection open.
+fn weight(grams: Int) -> Step {
+  body = json.object().put("grams", "{grams}").put("stable", true).finish()
+  test_peers.send(10, "HTTP/1.1 200 OK\r\ncontent-length: {body.size}\r\n\r\n{body}")
+}
+
+test "a reply that's sent twice isn't taken for the next balance's weight" {
+  _ = talk([[weight(1), Step { ..weight(1), after_ms: 5 }], [weight(2)]], gateway => {
+    expect gateway.weigh("B-1", any_token(), due_in(1s)).grams == "1"
+    expect gateway.weigh("B-2", any_token(), due_in(1s)).grams == "2"
+  })
+}
+
+test "a weighing isn't lost when the gateway closes an idle connection just then" {
+  _ = talk([[weight(1), Step { after_ms: 2005, action: :close }], [weight(2)]], gateway => {
+    _ = gateway.weigh("B-1", any_token(), due_in(1s))
+    _ = tasks.sleep(2s)
+    expect gateway.weigh("B-1", any_token(), due_in(1s)).grams == "2"
+  })
+}
+
 test "a weight has to be a decimal number" {
   grams = each("", "-", "1.", ".5", "1.2.3", "--1", "1e3", "t0ken")
   expect_problem(ok(json.object().put("grams", grams).put("stable", true).finish()), :bad_reply)
