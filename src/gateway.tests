@@ -140,6 +140,35 @@ test "a weighing isn't lost when the gateway closes an idle connection just then
   })
 }
 
+// What a gateway might do with a connection once it has replied on it.
+table Afterthought | action: test_peers.Action {
+  close            | :close
+  reset            | :reset
+  another_weight   | weight(999).action
+  idle_notice      | :send(copy "HTTP/1.1 408 Timeout\r\ncontent-length: 0\r\n\r\n".bytes)
+  stray_bytes      | :send(copy "}".bytes)
+}
+
+// In milliseconds. A delay lets the reply arrive first, and often crosses with the next request.
+type Delay = Int where 2 <= it <= 20
+type Pause = Int where 0 <= it <= 20
+type Turns = List<(Afterthought, Delay, Pause)> where it.size <= 6
+
+test "a weighing gets its own reply, whatever follows the replies before it" (turns: Turns) {
+  var replies = List<List<Step>>()
+  for at, (afterthought, after_ms, _) in turns {
+    replies.push([weight(at), Step { after_ms, action: afterthought.action }])
+  }
+
+  _ = talk(
+    replies,
+    gateway => for at, (_, _, pause_ms) in turns {
+      expect gateway.weigh("B-{at}", any_token(), due_in(1s)).grams == "{at}"
+      _ = tasks.sleep(1ms * pause_ms)
+    },
+  )
+}
+
 test "a weight has to be a decimal number" {
   grams = each("", "-", "1.", ".5", "1.2.3", "--1", "1e3", "t0ken")
   expect_problem(ok(json.object().put("grams", grams).put("stable", true).finish()), :bad_reply)
