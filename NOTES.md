@@ -25,6 +25,8 @@
 - Only a missed deadline restarts pairing. Any other failure, such as a rejected code, a 500 or a
   lost connection, fails that balance until it next comes up on the list or in a round. A request is
   never repeated for a lost connection, even if that was one that had been kept alive.
+- Each weighing has a connection of its own, so that nothing left on an earlier one can pass for its
+  reply. The steps of pairing share a kept-alive connection.
 - A reply that's read after its deadline is a missed deadline, whatever it says.
 - The client's code is 32 random hex digits, and is new for each attempt.
 - A token's lifetime counts from when it was asked for, and not from when it arrived.

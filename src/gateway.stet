@@ -143,6 +143,7 @@ pub fn Gateway.weigh(self, balance: BalanceId, token: Token, due: MonotonicTime)
       and request.max_redirects == 0
   }
 
+  claim before web.Client.send(client, _, _) { client.network?.reuse is some(:never) }
   claim web.Client.send.calls.size <= 1 and web.Http.send.calls.size <= 1
 
   // The request is for this balance, with this token, and the weight is read from its reply.
@@ -165,7 +166,10 @@ pub fn Gateway.weigh(self, balance: BalanceId, token: Token, due: MonotonicTime)
   claim if fails Problem(problem) { problem is :bad_reply or send failed problem }
 
   auth = token.as_bearer(@url) catch _ { panic("`at` checked that this URL may have tokens") }
-  api = web.Client { ..@api, auth }
+
+  // A weighing has a connection of its own. Its reply doesn't name the balance, so on a shared one,
+  // an extra reply to an earlier request would pass for this balance's weight.
+  api = web.Client { ..@api, auth, network: web.Network { reuse: :never } }
   decode<Weighing>(send(api, path_to(balance, :weighing), web.Request {}, due))
 }
 
@@ -214,7 +218,7 @@ fn send(api: web.Client, path: Url, request: web.Request, due: MonotonicTime) ->
   time_limit = time_until(due)
   if time_limit <= 0s { fail Problem.too_slow }
 
-  // Without `:once`, the client repeats a GET, token and all, if its kept-alive connection drops.
+  // Without `:once`, the client takes a GET to be safe to repeat, token and all.
   reply = api.send(path, web.Request { ..request, timeout: time_limit, effect: :once })
   if time_until(due) < 0s { fail Problem.too_slow }
 

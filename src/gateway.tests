@@ -155,6 +155,9 @@ type Pause = Int where 0 <= it <= 20
 type Turns = List<(Afterthought, Delay, Pause)> where it.size <= 6
 
 test "a weighing gets its own reply, whatever follows the replies before it" (turns: Turns) {
+  // A reset doesn't wait for a slow write, so it would cut off the reply that it's meant to follow.
+  fake_net.Network.set_faults(fake_net.Faults { slow_writes_per_1000: 0 })
+
   var replies = List<List<Step>>()
   for at, (afterthought, after_ms, _) in turns {
     replies.push([weight(at), Step { after_ms, action: afterthought.action }])

@@ -90,7 +90,7 @@ assert result.stdout.splitlines() == [
 assert heard["slow"] == STEPS[:3] + STEPS + ["weighing", "weighing"], heard
 assert heard["wrong"] == STEPS[:3], heard
 
-# The weighing goes on the connection that pairing kept alive, and isn't repeated when that drops.
+# A weighing isn't repeated when its connection drops.
 result = run(["dropped"])
 assert result.returncode == 1, result
 assert result.stdout.startswith(
@@ -103,7 +103,9 @@ connections.clear()
 result = run([f"B-{n}" for n in range(2000)], "--rounds", "2", "--pause", "0s")
 assert result.returncode == 0, result.stdout[-500:]
 assert result.stdout.endswith("2000 weighed (1744 paired, 256 reused), 0 failed\n")
-assert len(connections) < 100, f"{len(connections)} connections, so they aren't being kept alive"
+
+# Each of those 4000 weighings had a connection of its own, and pairing kept its connections alive.
+assert 4000 < len(connections) < 4100, len(connections)
 
 # No code came twice, even from different runs of the program.
 assert len(set(codes)) == len(codes) > 2000
