@@ -72,6 +72,11 @@ test "a new token that's refused fails the balance, and isn't kept" {
   expect last_round(["B-1", "B-1"], [0s]) == [:not_weighed(:paired, :failed(:refused)), paired]
 }
 
+test "a new token that's refused doesn't push out a live one" {
+  Peers.quirks["B-2 weighing"] = [:status(401)]
+  expect last_round(["B-1", "B-2"], [0s, 0s], capacity: 1) == [reused, paired]
+}
+
 test "a token is kept when a weighing fails for another reason" {
   Peers.quirks["B-1 weighing"] = [:status(503), :hang_up]
   expect last_round(["B-1", "B-1", "B-1"], [0s]) == [

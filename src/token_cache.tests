@@ -1,5 +1,6 @@
 import client
 import fake_net
+import tasks
 import server/scenarios { Peers }
 import ./fake_lab { FakeLab, policy, with_gateway }
 import ./gateway { Gateway }
@@ -45,5 +46,18 @@ test "a token that arrives too late to use doesn't push out a live one" {
     Peers.lifetime_seconds = 10
     cache.keep(paired(gateway, "B-2"), Clock.monotonic())
     expect cache.holders() == ["B-1"]
+  })
+}
+
+test "a token that has run out in the cache doesn't push out a live one" {
+  with_gateway(gateway => {
+    var cache = TokenCache.new(2)
+    cache.keep(paired(gateway, "B-1"), Clock.monotonic())
+    Peers.lifetime_seconds = 30
+    cache.keep(paired(gateway, "B-2"), Clock.monotonic())
+
+    _ = tasks.sleep(30s)
+    cache.keep(paired(gateway, "B-3"), Clock.monotonic())
+    expect cache.holders() == ["B-1", "B-3"]
   })
 }
