@@ -22,6 +22,7 @@ pub data Issued { balance: Text, expires: MonotonicTime }
 // `quirks` and `heard` name a request by its balance and its route, as in "B-1 code".
 pub shared data FakeLab {
   lifetime_seconds: Int = 900,
+  lifetimes: Map<Text, Int> = Map(),  // in seconds, for balances whose tokens differ from that
   grams: Map<Text, Text> = Map(),  // what each balance shows, if that isn't 1.50
   quirks: Map<Text, List<Quirk>> = Map(),
   heard: List<Text> = [],
@@ -84,11 +85,10 @@ fn FakeLab.serve(edit self, balance: Str, route: Str, request: PeerRequest) -> F
     else => {
       expect request.text_at("code") == "code-{handshake.challenge}"
       handshake.next = ""
-      expires = Clock.monotonic() + 1s * @lifetime_seconds
+      seconds = @lifetimes.get(balance) else @lifetime_seconds
+      expires = Clock.monotonic() + 1s * seconds
       @tokens["s3cret-{serial}"] = Issued { balance, expires }
-      FakeResponse {
-        body: "\{\"token\":\"s3cret-{serial}\",\"lifetime_seconds\":{@lifetime_seconds}}",
-      }
+      FakeResponse { body: "\{\"token\":\"s3cret-{serial}\",\"lifetime_seconds\":{seconds}}" }
     }
   }
 }

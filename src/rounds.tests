@@ -135,6 +135,33 @@ test "the rules hold whatever the gateway does" (
   }
 }
 
+// What becomes of a balance's token. One that runs out does so while the next display is waiting.
+type Fate = lasts | runs_out | refused
+type Fates = List<Fate> where it.size <= 6
+
+test "a live token is only dropped when the cache is full of live ones" (
+  fates: Fates,
+  capacity: Few,
+) {
+  set_time_limit(120s)
+  list = List.filled_by(fates.size, at => BalanceId("B-{at}"))
+  var live = List<BalanceId>()  // the oldest is first
+  for at, balance in list {
+    Peers.quirks["{balance} confirmation"] = [:late(5s)]
+    match fates[at] {
+      :lasts => {}
+      :runs_out => Peers.lifetimes[balance] = 12
+      :refused => Peers.quirks["{balance} weighing"] = [:status(401)]
+    }
+
+    if fates[at] is not :refused and live.size == capacity { _ = live.remove(0) }
+    if fates[at] is :lasts { live.push(balance) }
+  }
+
+  expect last_round(list, [0s, 5s], capacity)
+    == list.map(balance => if live.has(balance) { reused } else { paired })
+}
+
 // ## A plain model of SPEC.md and NOTES.md
 
 table problem_from(trouble: Trouble) -> Problem? {
@@ -168,12 +195,11 @@ fn Model.attempt(edit self, name: Name) -> NotPaired? {
 
 fn Model.weigh(edit self, name: Name, access: Access) -> Outcome {
   @cached.retain(other => other != name)
-  @cached.push(name)
+  answer = @ask(name, :weighing)
+  if answer is not some(:refused) { @cached.push(name) }
   if @cached.size > @capacity { _ = @cached.remove(0) }
 
-  problem = @ask(name, :weighing)
-    else return :weighed(access, Weighing { grams: "{Int(name)}", stable: true })
-  if problem is :refused { _ = @cached.pop() }
+  problem = answer else return :weighed(access, Weighing { grams: "{Int(name)}", stable: true })
   :not_weighed(access, :failed(problem))
 }
 
