@@ -33,7 +33,8 @@
 - A weighing is given up when its token reaches the margin, even if its own deadline is later.
 - If a cached token is refused or runs out during a weighing, the balance is paired again in the same
   round. If that happens to a new token, the balance fails. Other failures keep the token.
-- A full cache drops the token that was used longest ago.
+- A cache that's full of live tokens drops the one that was used longest ago. A token that has run
+  out or been refused never costs a live one its place.
 - A balance that's listed twice is weighed twice.
 - A name can't be . or .., or contain a slash, a backslash or a control character. A list with such a
   name, or with no names, is refused before any pairing. A name that a server might still read as ..,

@@ -23,7 +23,7 @@ pub data Issued { balance: Text, expires: MonotonicTime }
 pub shared data FakeLab {
   lifetime_seconds: Int = 900,
   lifetimes: Map<Text, Int> = Map(),  // in seconds, for balances whose tokens differ from that
-  grams: Map<Text, Text> = Map(),  // what each balance shows, if that isn't 1.50
+  grams: Map<Text, Text> = Map(),     // what each balance shows, if that isn't 1.50
   quirks: Map<Text, List<Quirk>> = Map(),
   heard: List<Text> = [],
   handshakes: Map<Text, Handshake> = Map(),

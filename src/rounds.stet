@@ -85,12 +85,13 @@ fn pair_and_weigh(lab: Lab, edit cache: TokenCache, balance: BalanceId) -> Outco
     return :not_paired(failure)
   }
 
-  cache.keep(session, Clock.monotonic())
+  // The session is only kept after its weighing, so that a refused token doesn't push out another.
   reading = weighing.weigh(lab.gateway, session, lab.weighing_deadline) catch failure {
-    if is_token_spent(failure) { cache.forget(balance) }
+    if not is_token_spent(failure) { cache.keep(session, Clock.monotonic()) }
     return :not_weighed(:paired, failure)
   }
 
+  cache.keep(session, Clock.monotonic())
   :weighed(:paired, reading)
 }
 

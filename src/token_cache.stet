@@ -36,12 +36,14 @@ pub fn TokenCache.find(edit self, balance: BalanceId, now: MonotonicTime) -> Fro
   @sessions.get(balance, now)
 }
 
-// A full cache drops the session that was used longest ago, but not for one that's already useless.
+// A cache that's full of live sessions drops the one that was used longest ago, but not for one
+// that's already useless.
 pub fn TokenCache.keep(edit self, session: Frozen<Session>, now: MonotonicTime) {
   claim every kept: Session {
     if @holds(kept) { (old self).holds(kept) or identical(kept, session) }
   }
 
+  @drop_expired(now)
   if now >= session.usable_until { return }
   _ = @sessions.put(session.balance, session, weight: 0, expires: session.usable_until)
 }
@@ -52,4 +54,14 @@ pub fn TokenCache.forget(edit self, balance: BalanceId) {
   }
 
   @sessions.remove(balance)
+}
+
+// `Lru.remove_expired` stops at the first live session, and they don't expire in the order of use.
+fn TokenCache.drop_expired(edit self, now: MonotonicTime) {
+  claim every kept: Session {
+    if @holds(kept) { (old self).holds(kept) }
+  }
+
+  expired = @sessions.entries.filter(entry => now >= entry.value.usable_until)
+  for entry in expired { @forget(entry.key) }
 }
