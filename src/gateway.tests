@@ -94,6 +94,16 @@ test "a status says what went wrong" {
   expect_problem(response_steps(10, status, ""), problem)
 }
 
+test "an error's status counts even if its body is cut off, malformed or too large" {
+  (status, problem) = each((401, Problem.refused), (410, Problem.too_slow), (504, Problem.too_slow))
+  framing = each("content-length: 99", "transfer-encoding: chunked", "content-length: 99999999")
+  head = "HTTP/1.1 {status} Error\r\n{framing}\r\n\r\n"
+  reply: List<Step> = [test_peers.send(10, head + "<html>"), Step { action: :close }]
+
+  expect_problem(reply, problem)
+  _ = talk([reply], gateway => expect gateway.request_challenge("B-1", due_in(1s)) fails problem)
+}
+
 test "a reply that is late, or that stalls halfway, is too slow" {
   expect_problem(response_steps(1001, 200, `{"grams":"1","stable":true}`), :too_slow)
   expect_problem([test_peers.send(10, "HTTP/1.1 200 OK\r\n")], :too_slow)
