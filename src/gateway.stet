@@ -215,6 +215,15 @@ fn send(api: web.Client, path: Url, request: web.Request, due: MonotonicTime) ->
     succeeds and identical(result, response)
   }
 
+  // An error that comes in time is known by its status, whatever becomes of the rest of the reply.
+  claim if last web.Client.send returned answer
+      and answer.status() is some(status)
+      and status >= 300
+      and last time_until(due) returned left
+      and left >= 0s {
+    fails problem_of(status)
+  }
+
   time_limit = time_until(due)
   if time_limit <= 0s { fail Problem.too_slow }
 
