@@ -28,6 +28,7 @@
 - Each weighing has a connection of its own, so that nothing left on an earlier one can pass for its
   reply. The steps of pairing share a kept-alive connection.
 - A reply that's read after its deadline is a missed deadline, whatever it says.
+- An error's status counts even if its body is cut off or too large.
 - The client's code is 32 random hex digits, and is new for each attempt.
 - A token's lifetime counts from when it was asked for, and not from when it arrived.
 - A weighing is given up when its token reaches the margin, even if its own deadline is later.

@@ -230,10 +230,10 @@ fn send(api: web.Client, path: Url, request: web.Request, due: MonotonicTime) ->
   // Without `:once`, the client takes a GET to be safe to repeat, token and all.
   reply = api.send(path, web.Request { ..request, timeout: time_limit, effect: :once })
   if time_until(due) < 0s { fail Problem.too_slow }
+  if reply.status() is some(status) and status is not 200..=299 { fail problem_of(status) }
 
   match take reply {
-    :response(response) if response.ok() => response
-    :response(response) => fail problem_of(response.status)
+    :response(response) => response
     :timed_out | :not_sent(:timed_out) | :truncated(_, :timed_out | :stalled | :out_of_time) =>
       fail Problem.too_slow
     :not_sent(cause) => fail Problem.not_reached(cause.reason())
