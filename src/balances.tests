@@ -7,6 +7,14 @@ test "blank lines, comments and the marks of a Windows editor are skipped" {
   expect parse_list("").is_empty()
 }
 
+test "two lists from a Windows editor can be joined" {
+  expect parse_list("\u{feff}B-1\r\n\u{feff}# Room 2\r\nB-2\u{feff}B-3") == ["B-1", "B-2", "B-3"]
+}
+
+test "a no-break space is a blank like any other" {
+  expect parse_list("B-1\u{a0}\n\u{a0}\n\u{a0}# Room 2\n") == ["B-1"]
+}
+
 test "a name that could change a path or the terminal is refused" {
   name = each(".", "..", "a/b", `a\b`, "a\u{1b}[2J", "a\tb")
   expect parse_list("# Room 1\nB-1\n{name}\n") fails BadName { line_number: 3 }
