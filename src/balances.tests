@@ -15,6 +15,41 @@ test "a no-break space is a blank like any other" {
   expect parse_list("B-1\u{a0}\n\u{a0}\n\u{a0}# Room 2\n") == ["B-1"]
 }
 
+table Blank   | text: Str {
+  nothing     | ""
+  space       | " "
+  tab         | "\t"
+  no_break    | "\u{a0}"
+  narrow      | "\u{202f}"
+  ideographic | "\u{3000}"
+}
+
+table Content | text: Str    | names: List<Text> {
+  empty       | ""           | []
+  comment     | "# Room 1"   | []
+  plain       | "B-1"        | ["B-1"]
+  two_words   | "Wägeraum 3" | ["Wägeraum 3"]
+}
+
+// A line ends with a line break, or where the next file begins with its byte-order mark.
+table Ending | text: Str {
+  unix       | "\n"
+  windows    | "\r\n"
+  next_file  | "\u{feff}"
+}
+
+test "a list has just the names that its reader sees" (
+  lines: List<(Blank, Content, Blank, Ending)>,
+) {
+  var text = "", names = List<Text>()
+  for (indent, content, padding, ending) in lines {
+    text.add("{indent.text}{content.text}{padding.text}{ending.text}")
+    names.extend(content.names)
+  }
+
+  expect parse_list(text) == names
+}
+
 test "a name that could change a path or the terminal is refused" {
   name = each(".", "..", "a/b", `a\b`, "a\u{1b}[2J", "a\tb")
   expect parse_list("# Room 1\nB-1\n{name}\n") fails BadName { line_number: 3 }
