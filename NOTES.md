@@ -37,6 +37,8 @@
 - A cache that's full of live tokens drops the one that was used longest ago. A token that has run
   out or been refused never costs a live one its place.
 - A balance that's listed twice is weighed twice.
+- Blanks around a name are ignored, including no-break spaces. A byte-order mark begins a new line,
+  so lists from a Windows editor can be joined.
 - A name can't be . or .., or contain a slash, a backslash or a control character. A list with such a
   name, or with no names, is refused before any pairing. A name that a server might still read as ..,
   such as %2e%2e, is never sent, and fails just that balance.

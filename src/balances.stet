@@ -1,4 +1,7 @@
 // The names of balances, and the list of them that a technician writes.
+import unicode
+
+const byte_order_mark = "\u{feff}"
 
 // A name is printed in the report, and is one segment of a path at the gateway.
 pub type BalanceId = Text where is_balance_id(it)
@@ -15,10 +18,13 @@ pub data BadName { line_number: Int }
 // Reads one name from each line, apart from blank lines and comments.
 pub fn parse_list(text: Str) -> List<BalanceId> {
   var balances = List<BalanceId>()
-  for index, line in text.trim_prefix("\u{feff}").lines() {
-    name = line.trim()
-    if name.is_empty() or name.starts_with("#") { continue }
-    balances.push(BalanceId.of(name) else fail BadName { line_number: index + 1 })
+  for index, line in text.lines() {
+    // Where lists have been joined, a mark begins the next, even if the last line had no break.
+    for piece in line.split_text(byte_order_mark) {
+      name = unicode.trim(piece)
+      if name.is_empty() or name.starts_with("#") { continue }
+      balances.push(BalanceId.of(name) else fail BadName { line_number: index + 1 })
+    }
   }
 
   balances
