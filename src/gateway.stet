@@ -51,6 +51,11 @@ pub fn Gateway.request_challenge(self, balance: BalanceId, due: MonotonicTime) -
   claim before send(_, path, _, given) { path == path_to(balance, :challenge) and given == due }
   claim send.calls.size <= 1
   claim every send failed problem { fails problem }
+  claim if succeeds {
+    last send returned response
+      and last decode<ChallengeReply>(response) returned reply
+      and Text(result) == reply.challenge
+  }
 
   response = @post(path_to(balance, :challenge), StepRequest {}, due)
   Challenge(decode<ChallengeReply>(response).challenge)
@@ -85,6 +90,11 @@ pub fn Gateway.exchange_code(
   claim before send(_, path, _, given) { path == path_to(balance, :code) and given == due }
   claim send.calls.size <= 1
   claim every send failed problem { fails problem }
+  claim if succeeds {
+    last send returned response
+      and last decode<CodeReply>(response) returned reply
+      and Text(result) == reply.code
+  }
 
   request = StepRequest { challenge: Text(challenge), code: Text(ours) }
   Code(decode<CodeReply>(@post(path_to(balance, :code), request, due)).code)
