@@ -2,7 +2,8 @@
 
 ## Open questions
 - **What is the gateway's real API?** SPEC.md names the steps but gives no routes or formats, so this
-  program defines its own, which README.md lists. Only src/gateway.stet knows them.
+  program defines its own, which README.md lists. Only src/gateway.stet knows them. Check that the
+  real one never uses a 2xx other than 202 for "still waiting": a 204 counts here as confirmed.
 - **Should tokens outlive a run?** Here they don't. Their expiry is measured on the monotonic clock,
   which means nothing to a later process, and a file of tokens would be one more place to leak them.
   So tokens are reused within a run, which can weigh the list many times (`--rounds`).
@@ -10,6 +11,16 @@
   up the report for ever. A balance fails after three attempts, unless the technician asks for more.
 - **How long are the deadlines and the safety margin, and how large is the cache?** SPEC.md gives no
   numbers, so each is an option with a default.
+- **Should the margin have a minimum?** `--margin 0s` is accepted, and then a token that's sent in
+  time may arrive after its expiry.
+- **Should an interrupted round print what it has?** Ctrl-C loses the weights of the round under way,
+  since the report comes at its end. It could print a partial report instead.
+- **Can the gateway's TLS handshake take over 10s?** The HTTP client gives up on one then, even under
+  a longer deadline, and that counts as a missed deadline. It could be raised to 25s at most.
+- **Can a token be all digits?** If a faulty gateway sent one back as the weight, it would be printed.
+  A weight that equals its token could be refused.
+- **Should a name such as %2e%2e be refused with the list?** It fails just that balance, with the
+  misleading reason that the gateway couldn't be reached.
 
 ## Rules that must always hold
 1. A token is never sent after its expiry less the safety margin, on the client's monotonic clock.

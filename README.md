@@ -33,6 +33,7 @@ Each path begins with `/balances/NAME`. GATEWAY_URL has to be https, unless it's
 | `GET /weighing` | `Authorization: Bearer TOKEN` | `{"grams":"12.3450","stable":true}` | 10s |
 
 401 and 403 are refusals, 404 is an unknown balance, and 408, 410 and 504 count as a missed deadline.
+Any 2xx counts as success, apart from a confirmation's 202.
 
 ## What's proved and what's tested
 The proofs stop at the HTTP client. They cover what it's asked to send, and what's done with its
@@ -45,11 +46,13 @@ Proved, in the order of the rules in NOTES.md:
    it once, and to follow no redirect. That it obeys, and sends nothing after the limit, is only
    tested: with a slow connection, a slow TLS handshake and a dropped connection. Its timer starts a
    moment after the clock is read, and the margin has to cover that moment and the time in transit.
-2. Every attempt at pairing begins at the first step, and takes each later step only once the one
-   before it has succeeded. Each step gets its own deadline, which all the polls for a confirmation
-   share. The clock is read after every reply, and one that's past the deadline is late whatever it
-   says. A late step starts a new attempt, until none are left. That a silent gateway is given up on
-   in time, and that 408, 410 and 504 count as late, is only tested.
+2. Every attempt at pairing begins at the first step, and takes each later step only once the gateway
+   has accepted the one before it. Each step gets its own deadline, which all the polls for a
+   confirmation share. The clock is read after every reply, and one that's past the deadline is late
+   whatever it says. A late step starts a new attempt, until none are left. An error that comes in
+   time is judged by its status, even if its body is damaged. What each status means, and that a
+   silent gateway is given up on in time, is only tested. It isn't proved that a step is never given
+   up on early, and one is if its TLS handshake takes over 10s.
 3. A balance is only asked for a weighing with a token that its own final step returned earlier in
    the run. No code can weigh with a session that it made up or extended, even by way of the cache.
    How a balance's name is spelled in a path is only tested.
@@ -60,13 +63,14 @@ Proved, in the order of the rules in NOTES.md:
 5. There's one cache. It never holds more tokens than its size, and never gives one balance another's.
 6. Each round prints a line for each name on the list, in order. Its weight, or its reason, comes
    from weighing or pairing that same balance in that round, and it says FAILED after the name just
-   when there's no weight. The wording of the reasons, the totals, and that a name that's listed
-   twice is weighed twice, are only tested.
+   when there's no weight. The client is asked for a new connection for each weighing. That nothing
+   from an earlier connection can then pass for its reply is only tested. So are the wording of the
+   reasons, the totals, and that a name that's listed twice is weighed twice.
 
 It's also proved that each attempt draws 16 random bytes for its code. That those are what's sent,
 and that they differ from run to run, is only tested.
 
-The rest is only tested: reusing and dropping tokens, reading the list, the options and the replies,
-and the exit codes. The tests use a scripted gateway, with and without kept-alive connections, a
-plain model that predicts every request and result, injected faults, and real sockets over http and
-https. The program has never been run against a real gateway.
+The rest is only tested: reusing and dropping tokens, what's in each request's body, reading the
+list, the options and the replies, and the exit codes. The tests use a scripted gateway, with and
+without kept-alive connections, a plain model that predicts every request and result, injected
+faults, and real sockets over http and https. The program has never been run against a real gateway.
