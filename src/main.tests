@@ -1,5 +1,8 @@
 // These tests run the real main against a fake gateway, on a simulated machine.
-import server/scenarios { CommandResult, Peers, peer_address, run_command, start_command }
+import unix
+import server/scenarios {
+  CommandResult, HostProcess, Peers, becomes_true, peer_address, run_command, start_command,
+}
 import ./fake_lab { FakeLab, Quirk, steps_of }
 
 with scenarios, Peers = FakeLab {}
@@ -173,5 +176,76 @@ test "a report that can't be written exits with 3" {
     process = start_command("one")
     process.close_output()
     expect process.wait_for_exit(1m) == 3
+  })
+}
+
+// ## Interruptions
+
+table Stop | signal: unix.SignalKind | exit_code: Int {
+  ctrl_c   | :int                    | 130
+  sigterm  | :term                   | 143
+}
+
+// Sends the signal once `is_time`. The program has to end by it within 2s, and send and log nothing
+// more. Returns all that it printed.
+fn interrupt(process: HostProcess, stop: Stop, is_time: fn() -> Bool) -> Text {
+  expect becomes_true(1h, is_time)
+  (heard, logged) = (Peers.heard, process.stderr())
+  process.signal(stop.signal)
+  expect process.wait_for_exit(2s) == stop.exit_code
+  expect Peers.heard == heard and process.stderr() == logged
+  process.stdout()
+}
+
+test "Ctrl-C while a confirmation is awaited keeps the weights so far" {
+  for balance in ["A", "B"] { Peers.grams[balance] = "12.3450" }
+  Peers.quirks["C confirmation"] = List.filled(400, Quirk.status(202))
+  with_tool(() => {
+    process = start_command("-", piped_input: "A\nB\nC\nD\n".bytes)
+    expect interrupt(process, :ctrl_c, () => Peers.heard.has("C confirmation")) == """
+      A: paired, 12.3450 g
+      B: paired, 12.3450 g
+      C: FAILED: the run was interrupted
+      D: FAILED: the run was interrupted
+      2 weighed (2 paired, 0 reused), 2 failed
+
+      """
+    expect not Peers.heard.has("D challenge")
+  })
+}
+
+test "SIGTERM keeps a weight further down that a cached token fetched, and no round follows" {
+  Peers.grams["B"] = "12.3450"
+  Peers.quirks["A challenge"] = [:status(404), :late(1h)]
+  with_tool(() => {
+    process = start_command("- --rounds 3 --pause 0s", piped_input: "A\nB\n".bytes)
+    expect interrupt(process, :sigterm, () => Peers.quirks["A challenge"].is_empty()) == """
+      Round 1 of 3
+      A: FAILED to pair at the challenge step: the gateway doesn't know this balance
+      B: paired, 12.3450 g
+      1 weighed (1 paired, 0 reused), 1 failed
+      Round 2 of 3
+      A: FAILED: the run was interrupted
+      B: token reused, 12.3450 g
+      1 weighed (0 paired, 1 reused), 1 failed
+
+      """
+  })
+}
+
+test "a signal during the pause prints nothing more" {
+  with_tool(() => {
+    process = start_command("one --rounds 2")
+    expect interrupt(process, each(Stop.all), () => process.stdout() != "")
+      == "Round 1 of 2\nB-1: paired, 1.50 g\n1 weighed (1 paired, 0 reused), 0 failed\n"
+  })
+}
+
+test "a signal while the list is being read prints nothing" {
+  with_tool(() => {
+    process = start_command("-")
+    process.type_text("B-1\n")
+    expect process.wait_for_exit(1s) is none
+    expect interrupt(process, each(Stop.all), () => true) == ""
   })
 }
