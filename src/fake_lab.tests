@@ -26,6 +26,7 @@ pub shared data FakeLab {
   grams: Map<Text, Text> = Map(),     // what each balance shows, if that isn't 1.50
   quirks: Map<Text, List<Quirk>> = Map(),
   heard: List<Text> = [],
+  max_replies: Int? = none,  // it says nothing once it has heard more requests than this
   handshakes: Map<Text, Handshake> = Map(),
   codes: List<Text> = [],  // the client's
   tokens: Map<Text, Issued> = Map(),
@@ -37,6 +38,7 @@ pub FakeLab is Peers {
     name = "{balance} {route}"
     @heard.push(name)
     if route == "weighing" { @check_token(balance, request) }
+    if @max_replies is some(most) and @heard.size > most { return FakeResponse { delay_ms: 1h.ms() } }
 
     edit quirks = @quirks.get_or_insert(name, [])
     quirk: Quirk = if quirks.is_empty() { :prompt } else { quirks.remove(0) }

@@ -249,3 +249,64 @@ test "a signal while the list is being read prints nothing" {
     expect interrupt(process, each(Stop.all), () => true) == ""
   })
 }
+
+// What a balance meets in the second round, and how many requests it takes to get its line.
+table Fate  | has_token: Bool | route: Str     | quirk: Quirk | requests: Int {
+  reused    | true            | "weighing"     | :prompt      | 1
+  broken    | true            | "weighing"     | :status(500) | 1
+  replaced  | true            | "weighing"     | :status(401) | 6
+  awaited   | false           | "confirmation" | :status(202) | 6
+  restarted | false           | "code"         | :status(410) | 8
+  rejected  | false           | "code"         | :status(403) | 3
+}
+
+table line_of(fate: Fate, grams: Int) -> Text {
+  :reused                             | _ => "token reused, {grams} g"
+  :replaced or :awaited or :restarted | _ => "paired, {grams} g"
+  :broken                             | _ => "FAILED to weigh (token reused): the gateway responded with status 500"
+  :rejected                           | _ => "FAILED to pair at the code step: the code was rejected"
+}
+
+type Fates = List<Fate> where 1 <= it.size <= 5
+
+test "whichever request is interrupted, each balance keeps what the gateway had settled" (
+  fates: Fates,
+  moment: u8,
+  stop: Stop,
+) {
+  set_time_limit(120s)
+  var list = ""
+  for at, fate in fates {
+    list.add("B-{at}\n")
+    Peers.grams["B-{at}"] = "{at}"
+    if not fate.has_token { Peers.quirks["B-{at} challenge"] = [:status(404)] }
+  }
+
+  with_tool(() => {
+    process = start_command("- --rounds 3", piped_input: list.bytes)
+    expect becomes_true(1m, () => process.stdout() != "")
+    (first_report, start) = (process.stdout(), Peers.heard.size)
+
+    end = start + Int(moment) % fates.sum(fate => fate.requests)
+    Peers.max_replies = end
+    for at, fate in fates { Peers.quirks["B-{at} {fate.route}"] = [fate.quirk] }
+    printed = interrupt(process, stop, () => Peers.heard.size > end)
+
+    var lines = ""
+    for at, fate in fates {
+      replies = Peers.heard[start..end].count(request => request.starts_with("B-{at} "))
+      line = if replies == fate.requests {
+        line_of(fate, at)
+      } else {
+        "FAILED: the run was interrupted"
+      }
+
+      lines.add("B-{at}: {line}\n")
+    }
+
+    (paired, reused, failed) =
+      (lines.count(": paired"), lines.count(": token"), lines.count("FAILED"))
+    totals = "{paired + reused} weighed ({paired} paired, {reused} reused), {failed} failed\n"
+    expect printed == "{first_report}Round 2 of 3\n{lines}{totals}"
+  })
+}
