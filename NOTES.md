@@ -13,8 +13,9 @@
   numbers, so each is an option with a default.
 - **Should the margin have a minimum?** `--margin 0s` is accepted, and then a token that's sent in
   time may arrive after its expiry.
-- **Should an interrupted round print what it has?** Ctrl-C loses the weights of the round under way,
-  since the report comes at its end. It could print a partial report instead.
+- **How long should an interrupted run wait for output that nobody is reading?** It can't both keep
+  its weights and end. Here the signal ends it after 10s, and what's still unwritten is lost. A full
+  standard error can delay the report by about 7s of those, and let one more request out.
 - **Can the gateway's TLS handshake take over 10s?** The HTTP client gives up on one then, even under
   a longer deadline, and that counts as a missed deadline. It could be raised to 25s at most.
 - **Can a token be all digits?** If a faulty gateway sent one back as the weight, it would be printed.
@@ -29,6 +30,7 @@
 4. A token never appears in the output or the logs.
 5. The cache never holds more tokens than its limit, however large the lab is.
 6. Every balance on the list is reported, with its own weight or with the reason that it has none.
+7. Interrupting a run never loses a weight that was fetched: rule 6 holds for the round under way.
 
 ## Other rules
 - Balances are visited one at a time. Those with a live token go first, but the report keeps the
@@ -40,6 +42,9 @@
   reply. The steps of pairing share a kept-alive connection.
 - A reply that's read after its deadline is a missed deadline, whatever it says.
 - An error's status counts even if its body is cut off or too large.
+- A request whose reply is still arriving at Ctrl-C or SIGTERM is interrupted, whatever its status.
+- A second Ctrl-C, 200ms or more after the first, ends the program without waiting for its report to
+  be read. Any other signal, such as SIGHUP, ends it with no report.
 - The client's code is 32 random hex digits, and is new for each attempt.
 - A token's lifetime counts from when it was asked for, and not from when it arrived.
 - A weighing is given up when its token reaches the margin, even if its own deadline is later.

@@ -21,6 +21,11 @@ begin with # are skipped. Standard error says which display to go to, and the re
 the cache's size (256). The exit code is 0 if every weighing was fetched, 1 if any wasn't, 2 for a bad
 list, option or GATEWAY_URL, and 3 if the report couldn't be written.
 
+At Ctrl-C or SIGTERM, it gives up what it's waiting for, sends nothing more, and prints the report of
+the round under way within two seconds, as long as its output is being read. Each balance keeps the
+weight or the reason that it has, and the rest read `FAILED: the run was interrupted`. Between rounds,
+or while the list is being read, it prints nothing more. Either way it ends by that signal.
+
 ## The gateway's API
 Each path begins with `/balances/NAME`. GATEWAY_URL has to be https, unless it's on this machine.
 
@@ -50,9 +55,9 @@ Proved, in the order of the rules in NOTES.md:
    has accepted the one before it. Each step gets its own deadline, which all the polls for a
    confirmation share. The clock is read after every reply, and one that's past the deadline is late
    whatever it says. A late step starts a new attempt, until none are left. An error that comes in
-   time is judged by its status, even if its body is damaged. What each status means, and that a
-   silent gateway is given up on in time, is only tested. It isn't proved that a step is never given
-   up on early, and one is if its TLS handshake takes over 10s.
+   time is judged by its status, even if its body is damaged. An interruption overrides both. What
+   each status means, and that a silent gateway is given up on in time, is only tested. It isn't
+   proved that a step is never given up on early, and one is if its TLS handshake takes over 10s.
 3. A balance is only asked for a weighing with a token that its own final step returned earlier in
    the run. No code can weigh with a session that it made up or extended, even by way of the cache.
    How a balance's name is spelled in a path is only tested.
@@ -66,6 +71,11 @@ Proved, in the order of the rules in NOTES.md:
    when there's no weight. The client is asked for a new connection for each weighing. That nothing
    from an earlier connection can then pass for its reply is only tested. So are the wording of the
    reasons, the totals, and that a name that's listed twice is weighed twice.
+7. The weight from every weighing that succeeds is in its round's report, under its own balance, and
+   each round that begins goes on to write its report. Once the program has noticed an interruption,
+   no request or round starts, and a request that's cut short fails as interrupted. That a signal is
+   noticed, and in time, that it doesn't cut off the writing, and that the program ends by it, is
+   only tested.
 
 It's also proved that each attempt draws 16 random bytes for its code. That those are what's sent,
 and that they differ from run to run, is only tested.

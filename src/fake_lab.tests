@@ -38,7 +38,9 @@ pub FakeLab is Peers {
     name = "{balance} {route}"
     @heard.push(name)
     if route == "weighing" { @check_token(balance, request) }
-    if @max_replies is some(most) and @heard.size > most { return FakeResponse { delay_ms: 1h.ms() } }
+    if @max_replies is some(most) and @heard.size > most {
+      return FakeResponse { delay_ms: 1h.ms() }
+    }
 
     edit quirks = @quirks.get_or_insert(name, [])
     quirk: Quirk = if quirks.is_empty() { :prompt } else { quirks.remove(0) }

@@ -1,9 +1,10 @@
 // The gateway's HTTP API, which README.md describes. Each call gives up once the time `due` has
-// passed, and sends nothing after that.
+// passed or the run is interrupted, and sends nothing after that.
 import json { Json }
 import tasks
 import web
 import ./balances { BalanceId }
+import ./interruption { is_interrupted, was_interrupted }
 import ./timing { time_until }
 import ./token { Token }
 
@@ -22,6 +23,7 @@ pub type Problem =
   | bad_reply
   | not_reached(LogLine)
   | connection_lost
+  | interrupted
 
 pub data Unencrypted {}
 
@@ -197,7 +199,7 @@ fn Gateway.post(self, path: Url, request: StepRequest, due: MonotonicTime) -> we
 fn send(api: web.Client, path: Url, request: web.Request, due: MonotonicTime) -> web.Response {
   // Nothing sleeps between the look at the clock and the request.
   claim before web.Client.send(_, _, sent) { ends_at(sent, due) }
-  claim never uses tasks except [web.Client.send]
+  claim never uses tasks except [web.Client.send, is_interrupted]
 
   claim before web.Client.send(client, asked, sent) {
     identical(client, api) and asked == path and identical(sent.body, request.body)
@@ -211,13 +213,25 @@ fn send(api: web.Client, path: Url, request: web.Request, due: MonotonicTime) ->
 
   // The clock is read after the reply. If it's past `due`, the reply is late whatever it says.
   claim after web.Client.send returned _ { time_until(due) called }
-  claim if last time_until(due) returned left and left < 0s { fails Problem.too_slow }
-  claim if web.Client.send returned :timed_out { fails Problem.too_slow }
+  claim if last time_until(due) returned left and left < 0s {
+    if was_interrupted() { fails Problem.interrupted } else { fails Problem.too_slow }
+  }
+
+  claim after web.Client.send returned :timed_out { was_interrupted() or fails Problem.too_slow }
+
+  // Nothing is sent after an interruption, and a request that it cuts short has no other reason.
+  claim before web.Client.send { last is_interrupted() returned false }
+  claim after web.Client.send returned _ { is_interrupted called }
+  claim if was_interrupted() and web.Client.send never returned :response(_) {
+    fails Problem.interrupted
+  }
+
+  claim if fails Problem.interrupted { was_interrupted() or web.Client.send returned :canceled(_) }
 
   // The only problem that holds any text is for a request that wasn't sent, and so had no reply.
   claim if fails Problem.not_reached(_) { last web.Client.send returned :not_sent(_) | :invalid(_) }
 
-  // A good reply that comes in time is accepted.
+  // A good reply that comes in time is accepted, even if the run has just been interrupted.
   claim if last web.Client.send returned :response(response)
       and response.ok()
       and last time_until(due) returned left
@@ -230,16 +244,22 @@ fn send(api: web.Client, path: Url, request: web.Request, due: MonotonicTime) ->
       and answer.status() is some(status)
       and status >= 300
       and last time_until(due) returned left
-      and left >= 0s {
+      and left >= 0s
+      and not was_interrupted() {
     fails problem_of(status)
   }
 
+  if is_interrupted() { fail Problem.interrupted }
   time_limit = time_until(due)
   if time_limit <= 0s { fail Problem.too_slow }
 
   // Without `:once`, the client takes a GET to be safe to repeat, token and all.
   reply = api.send(path, web.Request { ..request, timeout: time_limit, effect: :once })
-  if time_until(due) < 0s { fail Problem.too_slow }
+  is_late = time_until(due) < 0s
+
+  // An interruption can look like any other failure, but it doesn't undo a reply that came in time.
+  if is_interrupted() and (is_late or reply is not :response(_)) { fail Problem.interrupted }
+  if is_late { fail Problem.too_slow }
   if reply.status() is some(status) and status is not 200..=299 { fail problem_of(status) }
 
   match take reply {
@@ -249,7 +269,8 @@ fn send(api: web.Client, path: Url, request: web.Request, due: MonotonicTime) ->
     :not_sent(cause) => fail Problem.not_reached(cause.reason())
     :invalid(_) => fail Problem.not_reached("the request can't be written as HTTP")
     :too_large(_, _) => fail Problem.bad_reply
-    :lost(_) | :truncated(_, _) | :canceled(_) => fail Problem.connection_lost
+    :lost(_) | :truncated(_, _) => fail Problem.connection_lost
+    :canceled(_) => fail Problem.interrupted
   }
 }
 

@@ -212,6 +212,16 @@ test "all the polls for a confirmation share one time limit" {
   })
 }
 
+test "an interruption is neither the error that had begun to arrive, nor a lost connection" {
+  start = each("", "HTTP/1.1 200 OK\r\n", "HTTP/1.1 410 Gone\r\ncontent-length: 9\r\n\r\n")
+  _ = talk([[test_peers.send(10, start)]], gateway => {
+    tasks.cancel_when(
+      () => expect gateway.request_challenge("B-1", due_in(5s)) fails :interrupted,
+      () => _ = tasks.sleep(1s),
+    )
+  })
+}
+
 test "tokens don't cross a network unencrypted" {
   expect at("http://gateway.example") fails Unencrypted {}
   _ = at("https://gateway.example")

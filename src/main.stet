@@ -6,16 +6,22 @@ import client
 import error
 import io
 import settings
+import sockets
 import tasks
 import web
 import ./balances { BalanceId }
 import ./gateway { Gateway }
+import ./interruption { is_interrupted, was_interrupted }
 import ./pairing { Attempts, Deadlines, Policy, Session, was_paired }
 import ./report
 import ./rounds { Lab }
 import ./token { Token }
 import ./token_cache { Capacity, TokenCache }
 import ./weighing
+
+// How long a signal leaves for the report, which only matters if output isn't being read. A log
+// line that nobody reads can block the program for about 7s, and the report has to outlast that.
+const grace_period = 10s
 
 // The steps of pairing are only taken by `attempt`, whose claims put them in order.
 claim never uses Gateway.request_challenge except [pairing.attempt]
@@ -137,7 +143,13 @@ fn weigh_all(lab: Lab, list: [BalanceId], options: Options) -> Bool {
     last rounds.run returned visits and text.ends_with(report.of_round(visits))
   }
 
-  claim if succeeds { io.write_stdout.calls.size == options.rounds }
+  // Only an interruption stops the rounds early, and even then each one that began is reported.
+  claim before rounds.run { last is_interrupted() returned false }
+  claim if succeeds { io.write_stdout.calls.size == rounds.run.calls.size }
+  claim if succeeds {
+    io.write_stdout.calls.size == options.rounds or was_interrupted()
+  }
+
   claim if succeeds {
     result
       == every rounds.run returned visits { visits.all(visit => visit.outcome is :weighed(_, _)) }
@@ -150,14 +162,25 @@ fn weigh_all(lab: Lab, list: [BalanceId], options: Options) -> Bool {
     }
 
     if round > 1 { _ = tasks.sleep(options.pause) }
+    if is_interrupted() { break }
+
     visits = rounds.run(lab, edit cache, list)
     if visits.any(visit => visit.outcome is not :weighed(_, _)) { is_complete = false }
 
     heading = if options.rounds > 1 { "Round {round} of {options.rounds}\n" } else { "" }
-    io.write_stdout(heading + report.of_round(visits))
+    tasks.uncanceled(forever, () => io.write_stdout(heading + report.of_round(visits)))
   }
 
   is_complete
+}
+
+// Returns the exit code.
+fn weigh_and_report(lab: Lab, list: [BalanceId], options: Options) -> u8 {
+  is_complete = weigh_all(lab, list, options) catch e {
+    return io.report(3, "pair-balances: the report was lost: {e}")
+  }
+
+  if is_complete { 0 } else { 1 }
 }
 
 fn main() -> u8 {
@@ -170,10 +193,9 @@ fn main() -> u8 {
 
   // The report gives each failure, so the HTTP client needn't log them too.
   with Http = client.new_pool(quiet: true) {
-    is_complete = weigh_all(lab, list, options) catch e {
-      return io.report(3, "pair-balances: the report was lost: {e}")
-    }
-
-    if is_complete { 0 } else { 1 }
+    (exit_code, received) =
+      sockets.until_signal([:int, :term], grace_period, () => weigh_and_report(lab, list, options))
+    if received is some(signal) { Signals.exit_with_signal(signal) }
+    exit_code
   }
 }

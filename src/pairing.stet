@@ -1,6 +1,7 @@
 // The pairing handshake, and the session that it ends with.
 import codec
 import system { unquoted_line }
+import tasks
 import ./balances { BalanceId }
 import ./gateway { Code, Gateway, Problem }
 import ./timing { due_in }
@@ -45,9 +46,14 @@ pub fn pair(gateway: Gateway, balance: BalanceId, policy: Policy) -> Session {
 
   for _ in 1..policy.max_attempts {
     return attempt(gateway, balance, policy) catch NotPaired { step, problem: :too_slow } {
-      Log.line(
-        "{unquoted_line(balance)}: the {step} step missed its deadline, so pairing starts again"
-      )
+      // A program that's killed while it's suspended wakes to its missed deadline first, and only
+      // notices the signal at a wait. The next attempt then fails without sending anything.
+      if tasks.sleep(1ms) is :woke {
+        Log.line(
+          "{unquoted_line(balance)}: the {step} step missed its deadline, so pairing starts again"
+        )
+      }
+
       continue
     }
   }

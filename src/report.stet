@@ -34,6 +34,8 @@ fn describe(outcome: Outcome) -> Text {
 
   match outcome {
     :weighed(access, reading) => "{access_text(access)}, {weight_text(reading)}"
+    :not_weighed(_, :failed(:interrupted)) | :not_paired(NotPaired { problem: :interrupted, .. }) =>
+      "FAILED: {problem_text(:interrupted)}"
     :not_weighed(access, failure) =>
       "FAILED to weigh ({access_text(access)}): {why_not_weighed(failure)}"
     :not_paired(failure) => "FAILED to pair at the {failure.step} step: {why_not_paired(failure)}"
@@ -75,5 +77,6 @@ fn problem_text(problem: Problem) -> Text {
     :bad_reply => "the gateway's reply couldn't be read"
     :not_reached(reason) => "the gateway couldn't be reached: {reason}"
     :connection_lost => "the connection to the gateway was lost"
+    :interrupted => "the run was interrupted"
   }
 }

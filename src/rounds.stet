@@ -23,6 +23,14 @@ pub fn run(lab: Lab, edit cache: TokenCache, list: [BalanceId]) -> List<Visit> {
 
   claim every visit in result { is_outcome_of(visit.balance, visit.outcome) }
 
+  // No weight that was fetched is lost, even if the run is interrupted. `gateway.send` then fails
+  // at once for each balance that's left.
+  claim every Gateway.weigh(_, asked, _, _) returned reading {
+    any visit in result {
+      visit.balance == asked and has_weight(visit.outcome, reading)
+    }
+  }
+
   // Every session that's used or kept was cached already, or comes from a pairing in this round.
   claim before weighing.weigh(_, session, _) { (old cache).holds(session) or was_paired(session) }
   claim only_gains_paired(cache, old cache)
@@ -36,6 +44,10 @@ pub fn run(lab: Lab, edit cache: TokenCache, list: [BalanceId]) -> List<Visit> {
       if outcome is some(found) { is_outcome_of(list[at], found) }
     }
 
+    invariant every Gateway.weigh(_, asked, _, _) returned reading {
+      any at in 0..early.size { list[at] == asked and has_weight(early[at], reading) }
+    }
+
     invariant only_gains_paired(cache, old cache)
 
     early.push(reuse_token(lab, edit cache, balance))
@@ -43,6 +55,12 @@ pub fn run(lab: Lab, edit cache: TokenCache, list: [BalanceId]) -> List<Visit> {
 
   var visits = List<Visit>()
   for at, balance in list {
+    invariant every Gateway.weigh(_, asked, _, _) returned reading {
+      any visit in visits {
+        visit.balance == asked and has_weight(visit.outcome, reading)
+      } or any later in at..list.size { list[later] == asked and has_weight(early[later], reading) }
+    }
+
     invariant only_gains_paired(cache, old cache)
 
     // The cache is asked again for the sake of a balance that's listed twice.
@@ -61,6 +79,9 @@ fn reuse_token(lab: Lab, edit cache: TokenCache, balance: BalanceId) -> Outcome?
   claim before weighing.weigh(_, session, _) { (old cache).holds(session) }
   claim only_gains_paired(cache, old cache)
   claim if result is some(outcome) { is_outcome_of(balance, outcome) and is_reused(outcome) }
+  claim every Gateway.weigh(_, asked, _, _) returned weight {
+    asked == balance and has_weight(result, weight)
+  }
 
   session = try cache.find(balance, Clock.monotonic())
   reading = weighing.weigh(lab.gateway, session, lab.weighing_deadline) catch failure {
@@ -80,6 +101,9 @@ fn pair_and_weigh(lab: Lab, edit cache: TokenCache, balance: BalanceId) -> Outco
   claim before weighing.weigh(_, session, _) { was_paired(session) }
   claim only_gains_paired(cache, old cache)
   claim is_outcome_of(balance, result) and not is_reused(result)
+  claim every Gateway.weigh(_, asked, _, _) returned weight {
+    asked == balance and has_weight(result, weight)
+  }
 
   session = Frozen.of(pairing.pair(lab.gateway, balance, lab.policy)) catch failure {
     return :not_paired(failure)
@@ -106,6 +130,10 @@ spec fn is_outcome_of(balance: BalanceId, outcome: Outcome) -> Bool {
     }
     :not_paired(reason) => pairing.pair(_, balance, _) failed reason
   }
+}
+
+spec fn has_weight(outcome: Outcome?, reading: Weighing) -> Bool {
+  outcome is some(:weighed(_, kept)) and kept == reading
 }
 
 spec fn is_reused(outcome: Outcome) -> Bool {

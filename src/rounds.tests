@@ -177,10 +177,14 @@ data Model {
   capacity: Int,
   cached: List<Name> = [],  // the one that was used longest ago is first
   sent: List<Text> = [],
+  max_replies: Int? = none,  // the request after these is interrupted
 }
 
+fn Model.is_interrupted(self) -> Bool { @max_replies is some(most) and @sent.size > most }
+
 fn Model.ask(edit self, name: Name, route: Route) -> Problem? {
-  @sent.push("{name.id} {route}")
+  if not @is_interrupted() { @sent.push("{name.id} {route}") }
+  if @is_interrupted() { return :interrupted }
   at = try @troubles.find_where(next => next.0 == name and next.1 == route)
   problem_from(@troubles.remove(at).2)
 }
@@ -226,14 +230,16 @@ fn Model.round(edit self, names: [Name]) -> List<Visit> {
   })
 }
 
-// With these limits, three rounds take far less than the five hours that a token lasts here.
+// With these limits, four rounds take far less than the five hours that a token lasts here.
 type Names = List<Name> where it.size <= 8
 type Troubles = List<(Name, Route, Trouble)> where it.size <= 40
+type Replies = Int where 0 <= it <= 12
 
 test "every request, weight and reason is the one that the model gives" (
   names: Names,
   troubles: Troubles,
   tokens_expire: [Bool; 3],
+  last_replies: Replies,
   capacity: Few,
 ) {
   set_time_limit(120s)
@@ -255,5 +261,16 @@ test "every request, weight and reason is the one that the model gives" (
       expect run(lab, edit cache, names.map(name => name.id)) == model.round(names)
       expect Peers.heard == model.sent
     }
+
+    // One more round is interrupted, unless it ends first.
+    most = model.sent.size + last_replies
+    Peers.max_replies = most
+    model.max_replies = most
+    visits = tasks.cancel_when(
+      () => run(lab, edit cache, names.map(name => name.id)),
+      () => while Peers.heard.size <= most and tasks.sleep(1s) is :woke {},
+    )
+    expect visits == model.round(names)
+    expect Peers.heard == model.sent
   })
 }

@@ -5,13 +5,17 @@ import contextlib
 import http.server
 import json
 import os
+import select
+import signal
 import subprocess
 import threading
+import time
 
 STEPS = ["challenge", "confirmation", "code", "token"]
 heard = collections.defaultdict(list)
 connections = []
 codes = []
+is_stuck = threading.Event()
 
 
 class Gateway(http.server.BaseHTTPRequestHandler):
@@ -32,6 +36,10 @@ class Gateway(http.server.BaseHTTPRequestHandler):
         if (balance, step) == ("slow", "code") and is_first:
             with contextlib.suppress(ConnectionResetError):
                 self.rfile.read()  # Say nothing until the client hangs up.
+        elif (balance, step) == ("stuck", "code"):
+            is_stuck.set()
+            with contextlib.suppress(ConnectionResetError):
+                self.rfile.read()
         elif (balance, step) == ("waiting", "confirmation") and is_first:
             self.reply(202, {})
         elif (balance, step) == ("wrong", "code"):
@@ -75,6 +83,39 @@ def run(balances, *options):
     return result
 
 
+# Returns once the program is waiting for the balance "stuck".
+def start_until_stuck(balances, *options):
+    heard.clear()
+    is_stuck.clear()
+    with open("list.txt", "w") as file:
+        file.write("\n".join(balances))
+    process = subprocess.Popen(
+        [os.environ["PROGRAM"], *options, "list.txt"],
+        env={**os.environ, "GATEWAY_URL": f"http://127.0.0.1:{server.server_port}"},
+        stdout=subprocess.PIPE,
+        stderr=subprocess.PIPE,
+        text=True,
+    )
+    assert is_stuck.wait(60)
+    return process
+
+
+# The program has to end by the signal, and neither send nor start anything more.
+def check_interrupted(process, stop, others=()):
+    stdout, stderr = process.communicate(timeout=60)
+    assert process.returncode == -stop, process
+    assert stdout.splitlines() == [
+        "B-1: paired, 12.3450 g",
+        *(f"{name}: FAILED: the run was interrupted" for name in ["stuck", *others]),
+        f"1 weighed (1 paired, 0 reused), {len(others) + 1} failed",
+    ], stdout[-500:]
+    assert "starts again" not in stderr, stderr
+    assert heard == {"B-1": STEPS + ["weighing"], "stuck": STEPS[:3]}, heard
+
+
+# A child would inherit an ignored SIGINT, as it is in a shell's background job.
+signal.signal(signal.SIGINT, signal.default_int_handler)
+
 server = http.server.ThreadingHTTPServer(("127.0.0.1", int(os.environ["PORT"])), Gateway)
 threading.Thread(target=server.serve_forever, daemon=True).start()
 
@@ -109,6 +150,34 @@ assert 4000 < len(connections) < 4100, len(connections)
 
 # No code came twice, even from different runs of the program.
 assert len(set(codes)) == len(codes) > 2000
+
+# A long list is reported within two seconds of a signal.
+others = [f"C-{n}" for n in range(100_000)]
+for stop in [signal.SIGINT, signal.SIGTERM]:
+    process = start_until_stuck(["B-1", "stuck", *others])
+    process.send_signal(stop)
+    assert select.select([process.stdout], [], [], 2)[0]
+    check_interrupted(process, stop, others)
+
+# A signal doesn't cut off a report that's waiting for a slow reader.
+process = start_until_stuck(["B-1", "stuck", *others])
+process.send_signal(signal.SIGINT)
+time.sleep(3)
+check_interrupted(process, signal.SIGINT, others)
+
+# As with Ctrl-Z and then `kill %1`. The signal comes with a deadline that passed meanwhile.
+process = start_until_stuck(["B-1", "stuck"], "--code-deadline", "2s")
+process.send_signal(signal.SIGSTOP)
+time.sleep(2.5)
+process.send_signal(signal.SIGTERM)
+process.send_signal(signal.SIGCONT)
+check_interrupted(process, signal.SIGTERM)
+
+# It can't write the report, as when Ctrl-C has ended `tee` too, and still ends by the signal.
+process = start_until_stuck(["B-1", "stuck"])
+process.stdout.close()
+process.send_signal(signal.SIGINT)
+assert process.wait(60) == -signal.SIGINT
 
 server.shutdown()
 server.server_close()
