@@ -13,8 +13,9 @@ pub const policy = Policy {
 }
 
 // How the gateway treats one request. With `:late`, it does the work at once and delays its reply.
-// With `:garbled`, its reply lacks the last byte of the JSON.
-pub type Quirk = prompt | late(Duration) | status(Int) | hang_up | garbled
+// With `:garbled`, its reply lacks the last byte of the JSON. With `:served_as`, it does the work
+// and sends a good body under that status.
+pub type Quirk = prompt | late(Duration) | status(Int) | served_as(Int) | hang_up | garbled
 
 data Handshake { challenge: Text, next: Text }
 pub data Issued { balance: Text, expires: MonotonicTime }
@@ -49,6 +50,7 @@ pub FakeLab is Peers {
       :late(delay) => FakeResponse { ..@serve(balance, route, request), delay_ms: delay.ms() }
       // A careless gateway quotes the token in its errors.
       :status(status) => FakeResponse { status, body: request.header("authorization") else "" }
+      :served_as(status) => FakeResponse { ..@serve(balance, route, request), status }
       :hang_up => FakeResponse { status: 0 }
       :garbled => FakeResponse { body: @serve(balance, route, request).body.trim_suffix("}") }
     }

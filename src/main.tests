@@ -123,6 +123,24 @@ test "each failure has its reason, and never shows the token that the gateway qu
   })
 }
 
+test "a 2xx that doesn't mean done fails its balance" {
+  Peers.quirks["A confirmation"] = [:served_as(204)]
+  Peers.quirks["B token"] = [:served_as(202)]
+  Peers.quirks["C weighing"] = [:served_as(206)]
+  with_tool(() => {
+    run = run_command("-", input: "A\nB\nC\n")
+    expect run.stdout == """
+      A: FAILED to pair at the confirmation step: the gateway responded with status 204
+      B: FAILED to pair at the token step: the gateway responded with status 202
+      C: FAILED to weigh (paired): the gateway responded with status 206
+      0 weighed (0 paired, 0 reused), 3 failed
+
+      """
+    expect run.exit_code == 1
+    expect Peers.heard == steps_of("A", 2) + steps_of("B") + steps_of("C") + ["C weighing"]
+  })
+}
+
 test "each deadline option shortens its own step, and no other" {
   routes: [Str] = ["challenge", "confirmation", "code", "token", "weighing"]
   slow = each(routes)
