@@ -37,7 +37,7 @@ pub fn at(url: Url) -> Gateway {
 
 // ## The steps of pairing
 // Each step only asks its own route for its own balance, gives every request the step's own `due`,
-// and passes on any problem that `send` reports, such as a late reply.
+// and passes on any problem that `send` reports, such as a late reply. It only succeeds on a 200.
 
 pub type Challenge = distinct Text
 pub type Code = distinct Text
@@ -55,6 +55,7 @@ pub fn Gateway.request_challenge(self, balance: BalanceId, due: MonotonicTime) -
   claim every send failed problem { fails problem }
   claim if succeeds {
     last send returned response
+      and response.status == 200
       and last decode<ChallengeReply>(response) returned reply
       and Text(result) == reply.challenge
   }
@@ -73,7 +74,7 @@ pub fn Gateway.await_confirmation(
   claim before send(_, path, _, given) { path == path_to(balance, :confirmation) and given == due }
 
   claim every send failed problem { fails problem }
-  claim if succeeds { last send returned response and response.status != 202 }
+  claim if succeeds { last send returned response and response.status == 200 }
 
   request = StepRequest { challenge: Text(challenge) }
   while @post(path_to(balance, :confirmation), request, due).status == 202 {
@@ -94,6 +95,7 @@ pub fn Gateway.exchange_code(
   claim every send failed problem { fails problem }
   claim if succeeds {
     last send returned response
+      and response.status == 200
       and last decode<CodeReply>(response) returned reply
       and Text(result) == reply.code
   }
@@ -114,6 +116,7 @@ pub fn Gateway.request_token(
   claim every send failed problem { fails problem }
   claim if succeeds {
     last send returned response
+      and response.status == 200
       and last decode<TokenReply>(response) returned reply
       and any Token.seal(text) returned some(token) {
         text == reply.token and identical(result.token, token)
@@ -167,7 +170,9 @@ pub fn Gateway.weigh(self, balance: BalanceId, token: Token, due: MonotonicTime)
   }
 
   claim if succeeds {
-    last send returned response and last decode<Weighing>(response) returned result
+    last send returned response
+      and response.status == 200
+      and last decode<Weighing>(response) returned result
   }
 
   claim every send failed problem { fails problem }
