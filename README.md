@@ -38,7 +38,7 @@ Each path begins with `/balances/NAME`. GATEWAY_URL has to be https, unless it's
 | `GET /weighing` | `Authorization: Bearer TOKEN` | `{"grams":"12.3450","stable":true}` | 10s |
 
 401 and 403 are refusals, 404 is an unknown balance, and 408, 410 and 504 count as a missed deadline.
-Any 2xx counts as success, apart from a confirmation's 202.
+Only 200 is success. Apart from a confirmation's 202, any other 2xx is an error, just as a 500 is.
 
 ## What's proved and what's tested
 The proofs stop at the HTTP client. They cover what it's asked to send, and what's done with its
@@ -56,11 +56,12 @@ Proved, in the order of the rules in NOTES.md:
    confirmation share. The clock is read after every reply, and one that's past the deadline is late
    whatever it says. A late step starts a new attempt, until none are left. An error that comes in
    time is judged by its status, even if its body is damaged. An interruption overrides both. What
-   each status means, and that a silent gateway is given up on in time, is only tested. It isn't
+   each error means, and that a silent gateway is given up on in time, is only tested. It isn't
    proved that a step is never given up on early, and one is if its TLS handshake takes over 10s.
 3. A balance is only asked for a weighing with a token that its own final step returned earlier in
    the run. No code can weigh with a session that it made up or extended, even by way of the cache.
-   How a balance's name is spelled in a path is only tested.
+   Each of the four steps, and a weighing, only succeeds on a 200. How a balance's name is spelled
+   in a path is only tested.
 4. The compiler refuses to print or log a sealed token. Only src/token.stet can unseal one, and only
    one function there can make a header of it. The two calls whose replies may hold a token print
    nothing, and their failures hold no text from a reply. That a weight can only be a decimal number

@@ -77,7 +77,7 @@ pub fn Gateway.await_confirmation(
   claim if succeeds { last send returned response and response.status == 200 }
 
   request = StepRequest { challenge: Text(challenge) }
-  while @post(path_to(balance, :confirmation), request, due).status == 202 {
+  while @post(path_to(balance, :confirmation), request, due, may_be_pending: true).status == 202 {
     _ = tasks.sleep(min(poll_interval, time_until(due)))
   }
 }
@@ -196,12 +196,25 @@ type Route = challenge | confirmation | code | token | weighing
 
 fn path_to(balance: BalanceId, route: Route) -> Url { "/balances/{balance}/{route.name}" }
 
-fn Gateway.post(self, path: Url, request: StepRequest, due: MonotonicTime) -> web.Response {
+fn Gateway.post(
+  self,
+  path: Url,
+  request: StepRequest,
+  due: MonotonicTime,
+  may_be_pending: Bool = false,
+) -> web.Response {
   body = json.encode(request)
-  send(@api, path, web.Request { method: "POST", body: :json(body) }, due)
+  send(@api, path, web.Request { method: "POST", body: :json(body) }, due, may_be_pending)
 }
 
-fn send(api: web.Client, path: Url, request: web.Request, due: MonotonicTime) -> web.Response {
+// Any status but 200 is an error, apart from a 202 to a request that `may_be_pending`.
+fn send(
+  api: web.Client,
+  path: Url,
+  request: web.Request,
+  due: MonotonicTime,
+  may_be_pending: Bool = false,
+) -> web.Response {
   // Nothing sleeps between the look at the clock and the request.
   claim before web.Client.send(_, _, sent) { ends_at(sent, due) }
   claim never uses tasks except [web.Client.send, is_interrupted]
@@ -212,7 +225,7 @@ fn send(api: web.Client, path: Url, request: web.Request, due: MonotonicTime) ->
 
   claim if succeeds {
     last web.Client.send returned :response(response)
-      and response.ok()
+      and is_good(response.status, may_be_pending)
       and identical(result, response)
   }
 
@@ -238,7 +251,7 @@ fn send(api: web.Client, path: Url, request: web.Request, due: MonotonicTime) ->
 
   // A good reply that comes in time is accepted, even if the run has just been interrupted.
   claim if last web.Client.send returned :response(response)
-      and response.ok()
+      and is_good(response.status, may_be_pending)
       and last time_until(due) returned left
       and left >= 0s {
     succeeds and identical(result, response)
@@ -247,7 +260,7 @@ fn send(api: web.Client, path: Url, request: web.Request, due: MonotonicTime) ->
   // An error that comes in time is known by its status, whatever becomes of the rest of the reply.
   claim if last web.Client.send returned answer
       and answer.status() is some(status)
-      and status >= 300
+      and not is_good(status, may_be_pending)
       and last time_until(due) returned left
       and left >= 0s
       and not was_interrupted() {
@@ -265,7 +278,9 @@ fn send(api: web.Client, path: Url, request: web.Request, due: MonotonicTime) ->
   // An interruption can look like any other failure, but it doesn't undo a reply that came in time.
   if is_interrupted() and (is_late or reply is not :response(_)) { fail Problem.interrupted }
   if is_late { fail Problem.too_slow }
-  if reply.status() is some(status) and status is not 200..=299 { fail problem_of(status) }
+  if reply.status() is some(status) and status != 200 and not (may_be_pending and status == 202) {
+    fail problem_of(status)
+  }
 
   match take reply {
     :response(response) => response
@@ -282,6 +297,10 @@ fn send(api: web.Client, path: Url, request: web.Request, due: MonotonicTime) ->
 // Whether the clock has just shown time left before `due`, and the request is limited to that time.
 spec fn ends_at(request: web.Request, due: MonotonicTime) -> Bool {
   last time_until(due) returned left and left > 0s and request.timeout == left
+}
+
+spec fn is_good(status: u16, may_be_pending: Bool) -> Bool {
+  status == 200 or (may_be_pending and status == 202)
 }
 
 table problem_of(status: u16) -> Problem {

@@ -82,6 +82,9 @@ fn expect_problem(reply: List<Step>, expected: Problem) {
 
 test "a status says what went wrong" {
   (status, problem) = each(
+    (202, Problem.bad_status(202)),
+    (204, Problem.bad_status(204)),
+    (299, Problem.bad_status(299)),
     (302, Problem.bad_status(302)),
     (401, Problem.refused),
     (403, Problem.refused),
@@ -95,7 +98,13 @@ test "a status says what went wrong" {
 }
 
 test "an error's status counts even if its body is cut off, malformed or too large" {
-  (status, problem) = each((401, Problem.refused), (410, Problem.too_slow), (504, Problem.too_slow))
+  (status, problem) = each(
+    (202, Problem.bad_status(202)),
+    (206, Problem.bad_status(206)),
+    (401, Problem.refused),
+    (410, Problem.too_slow),
+    (504, Problem.too_slow),
+  )
   framing = each("content-length: 99", "transfer-encoding: chunked", "content-length: 99999999")
   head = "HTTP/1.1 {status} Error\r\n{framing}\r\n\r\n"
   reply: List<Step> = [test_peers.send(10, head + "<html>"), Step { action: :close }]

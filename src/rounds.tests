@@ -109,6 +109,7 @@ table Trouble | quirk: Quirk {
   expired     | :status(410)
   refused     | :status(401)
   broken      | :status(500)
+  not_done    | :served_as(201)
   hang_up     | :hang_up
 }
 
@@ -169,6 +170,7 @@ table problem_from(trouble: Trouble) -> Problem? {
   :silent or :expired => :too_slow
   :refused            => :refused
   :broken             => :bad_status(500)
+  :not_done           => :bad_status(201)
   :hang_up            => :connection_lost
 }
 
