@@ -14,8 +14,15 @@ pub const policy = Policy {
 
 // How the gateway treats one request. With `:late`, it does the work at once and delays its reply.
 // With `:garbled`, its reply lacks the last byte of the JSON. With `:served_as`, it does the work
-// and sends a good body under that status.
-pub type Quirk = prompt | late(Duration) | status(Int) | served_as(Int) | hang_up | garbled
+// and sends a good body under that status. With `:shows`, a weighing has these grams.
+pub type Quirk =
+  | prompt
+  | late(Duration)
+  | status(Int)
+  | served_as(Int)
+  | shows(Text)
+  | hang_up
+  | garbled
 
 data Handshake { challenge: Text, next: Text }
 pub data Issued { balance: Text, expires: MonotonicTime }
@@ -25,6 +32,7 @@ pub shared data FakeLab {
   lifetime_seconds: Int = 900,
   lifetimes: Map<Text, Int> = Map(),  // in seconds, for balances whose tokens differ from that
   grams: Map<Text, Text> = Map(),     // what each balance shows, if that isn't 1.50
+  next_token: Text? = none,  // if it isn't to be a made-up one
   quirks: Map<Text, List<Quirk>> = Map(),
   heard: List<Text> = [],
   max_replies: Int? = none,  // it says nothing once it has heard more requests than this
@@ -51,6 +59,7 @@ pub FakeLab is Peers {
       // A careless gateway quotes the token in its errors.
       :status(status) => FakeResponse { status, body: request.header("authorization") else "" }
       :served_as(status) => FakeResponse { ..@serve(balance, route, request), status }
+      :shows(grams) => weighing_of(grams)
       :hang_up => FakeResponse { status: 0 }
       :garbled => FakeResponse { body: @serve(balance, route, request).body.trim_suffix("}") }
     }
@@ -66,10 +75,7 @@ fn FakeLab.check_token(self, balance: Str, request: PeerRequest) {
 
 fn FakeLab.serve(edit self, balance: Str, route: Str, request: PeerRequest) -> FakeResponse {
   serial = @heard.size
-  if route == "weighing" {
-    grams = @grams.get(balance) else "1.50"
-    return FakeResponse { body: "\{\"grams\":\"{grams}\",\"stable\":true}" }
-  }
+  if route == "weighing" { return weighing_of(@grams.get(balance) else "1.50") }
 
   if route == "challenge" {
     @handshakes[balance] = Handshake { challenge: "c{serial}", next: "confirmation" }
@@ -93,10 +99,15 @@ fn FakeLab.serve(edit self, balance: Str, route: Str, request: PeerRequest) -> F
       handshake.next = ""
       seconds = @lifetimes.get(balance) else @lifetime_seconds
       expires = Clock.monotonic() + 1s * seconds
-      @tokens["s3cret-{serial}"] = Issued { balance, expires }
-      FakeResponse { body: "\{\"token\":\"s3cret-{serial}\",\"lifetime_seconds\":{seconds}}" }
+      token = @next_token.take() else "s3cret-{serial}"
+      @tokens[token] = Issued { balance, expires }
+      FakeResponse { body: "\{\"token\":\"{token}\",\"lifetime_seconds\":{seconds}}" }
     }
   }
+}
+
+fn weighing_of(grams: Str) -> FakeResponse {
+  FakeResponse { body: "\{\"grams\":\"{grams}\",\"stable\":true}" }
 }
 
 // The requests of a pairing that gets as far as this many steps.

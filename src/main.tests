@@ -141,6 +141,22 @@ test "a 2xx that doesn't mean done fails its balance" {
   })
 }
 
+test "a weight that contains its token isn't printed" {
+  Peers.next_token = "8675309"
+  Peers.quirks["B weighing"] = [:shows("8675309"), :shows("-18675309.50"), :shows("12.3450")]
+  with_tool(() => {
+    run = run_command("-", input: "B\nB\nB\n")
+    expect run.stdout == """
+      B: FAILED to weigh (paired): the gateway's reply couldn't be read
+      B: FAILED to weigh (token reused): the gateway's reply couldn't be read
+      B: token reused, 12.3450 g
+      1 weighed (0 paired, 1 reused), 2 failed
+
+      """
+    expect run.exit_code == 1 and not run.stderr.contains("8675309")
+  })
+}
+
 test "each deadline option shortens its own step, and no other" {
   routes: [Str] = ["challenge", "confirmation", "code", "token", "weighing"]
   slow = each(routes)
