@@ -177,7 +177,8 @@ pub fn Gateway.weigh(self, balance: BalanceId, token: Token, due: MonotonicTime)
 
   claim every send failed problem { fails problem }
 
-  // The reply may quote the token.
+  // The reply may quote the token, even as its weight.
+  claim if succeeds { not token.appears_in(result.grams) }
   claim never uses Log except [web.Http]
   claim never uses Stdout except [web.Http]
   claim if fails Problem(problem) { problem is :bad_reply or send failed problem }

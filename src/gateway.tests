@@ -196,6 +196,32 @@ test "a weight has to be a decimal number" {
   expect_problem(ok(json.object().put("grams", grams).put("stable", true).finish()), :bad_reply)
 }
 
+// With so few characters, a token often appears in a weight, and often nearly does.
+type Bit = Int where 0 <= it <= 1
+type Digits = List<Bit> where 1 <= it.size <= 3
+
+fn number(is_negative: Bool, whole: Digits, fraction: Digits?) -> Text {
+  var text: Text = if is_negative { "-" } else { "" }
+  for digit in whole { text.add_int(digit) }
+  if fraction is some(digits) { text.add("." + digits.map(digit => "{digit}").join("")) }
+  text
+}
+
+test "a weight is refused just when it contains its token" (
+  secret: (Bool, Digits, Digits?),
+  shown: (Bool, Digits, Digits?),
+) {
+  (text, grams) = (number(secret.0, secret.1, secret.2), number(shown.0, shown.1, shown.2))
+  _ = talk([ok(json.object().put("grams", grams).put("stable", true).finish())], gateway => {
+    token = Token.seal(text) else panic("a number is a valid token")
+    if grams.contains(text) {
+      expect gateway.weigh("B-1", token, due_in(1s)) fails :bad_reply
+    } else {
+      expect gateway.weigh("B-1", token, due_in(1s)).grams == grams
+    }
+  })
+}
+
 test "a grant needs a token that a header can carry, and a lifetime" {
   body = each(
     `{"token":"","lifetime_seconds":90}`,
