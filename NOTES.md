@@ -15,8 +15,6 @@
   standard error can delay the report by about 7s of those, and let one more request out.
 - **Can the gateway's TLS handshake take over 10s?** The HTTP client gives up on one then, even under
   a longer deadline, and that counts as a missed deadline. It could be raised to 25s at most.
-- **Can a token be all digits?** If a faulty gateway sent one back as the weight, it would be printed.
-  A weight that equals its token could be refused.
 - **Should a name such as %2e%2e be refused with the list?** It fails just that balance, with the
   misleading reason that the gateway couldn't be reached.
 
@@ -24,7 +22,7 @@
 1. A token is never sent after its expiry less the safety margin, on the client's monotonic clock.
 2. A step that misses its deadline sends the pairing back to the first step, never to a middle one.
 3. A balance is only weighed after the gateway has answered each of its own pairing steps with 200.
-4. A token never appears in the output or the logs.
+4. A token never appears in the output or the logs, even as a weight.
 5. The cache never holds more tokens than its limit, however large the lab is.
 6. Every balance on the list is reported, with its own weight or with the reason that it has none.
 7. Interrupting a run never loses a weight that was fetched: rule 6 holds for the round under way.

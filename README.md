@@ -40,6 +40,9 @@ Each path begins with `/balances/NAME`. GATEWAY_URL has to be https, unless it's
 401 and 403 are refusals, 404 is an unknown balance, and 408, 410 and 504 count as a missed deadline.
 Only 200 is success. Apart from a confirmation's 202, any other 2xx is an error, just as a 500 is.
 
+A weight whose text contains the token that was sent for it fails, as a reply that couldn't be read.
+Only that one token is looked for, so another balance's, or an earlier one, would still be printed.
+
 ## What's proved and what's tested
 The proofs stop at the HTTP client. They cover what it's asked to send, and what's done with its
 answers. The deadlines, the margin, the attempts and the cache's size in them are proved to be those
@@ -64,8 +67,9 @@ Proved, in the order of the rules in NOTES.md:
    in a path is only tested.
 4. The compiler refuses to print or log a sealed token. Only src/token.stet can unseal one, and only
    one function there can make a header of it. The two calls whose replies may hold a token print
-   nothing, and their failures hold no text from a reply. That a weight can only be a decimal number
-   is checked at run time. That the HTTP client logs no token is only tested.
+   nothing, and their failures hold no text from a reply. That a weight is a decimal number, and
+   doesn't contain the token that was sent for it, is checked at every weighing. That the HTTP client
+   logs no token is only tested.
 5. There's one cache. It never holds more tokens than its size, and never gives one balance another's.
 6. Each round prints a line for each name on the list, in order. Its weight, or its reason, comes
    from weighing or pairing that same balance in that round, and it says FAILED after the name just

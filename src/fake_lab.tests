@@ -32,7 +32,7 @@ pub shared data FakeLab {
   lifetime_seconds: Int = 900,
   lifetimes: Map<Text, Int> = Map(),  // in seconds, for balances whose tokens differ from that
   grams: Map<Text, Text> = Map(),     // what each balance shows, if that isn't 1.50
-  next_token: Text? = none,  // if it isn't to be a made-up one
+  next_token: Text? = none,           // if it isn't to be a made-up one
   quirks: Map<Text, List<Quirk>> = Map(),
   heard: List<Text> = [],
   max_replies: Int? = none,  // it says nothing once it has heard more requests than this

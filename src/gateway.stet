@@ -188,7 +188,10 @@ pub fn Gateway.weigh(self, balance: BalanceId, token: Token, due: MonotonicTime)
   // A weighing has a connection of its own. Its reply doesn't name the balance, so on a shared one,
   // an extra reply to an earlier request would pass for this balance's weight.
   api = web.Client { ..@api, auth, network: web.Network { reuse: :never } }
-  decode<Weighing>(send(api, path_to(balance, :weighing), web.Request {}, due))
+  reading = decode<Weighing>(send(api, path_to(balance, :weighing), web.Request {}, due))
+  if token.appears_in(reading.grams) { fail Problem.bad_reply }
+
+  reading
 }
 
 // ## Requests and replies

@@ -35,6 +35,9 @@ claim never uses Gateway.weigh except [weighing.weigh]
 claim never uses Token.as_bearer except [Gateway.weigh, gateway.at]
 claim never uses web.bearer_from_secret except [Token.as_bearer]
 
+// Enough guesses would spell a token out, so only a weight is searched for one.
+claim never uses Token.appears_in except [Gateway.weigh]
+
 // There's no other way to the gateway, so no request goes without a deadline.
 claim never uses network except [gateway.send]
 
