@@ -2,6 +2,7 @@
 import unix
 import server/scenarios {
   CommandResult, HostProcess, Peers, becomes_true, peer_address, run_command, start_command,
+  write_file,
 }
 import ./fake_lab { FakeLab, Quirk, steps_of }
 
@@ -190,6 +191,8 @@ test "a bad list, setting or option stops it before any pairing" {
     ("missing", "", "no such file"),
     ("-", "# none\n", "the list names no balances"),
     ("-", "B-1\n../B-2\n", "line 2 of the list isn't a balance's name"),
+    ("-", "B-1\n..?\n", "line 2 of the list isn't a balance's name"),
+    ("GATEWAY_URL=gateway -", "%2e%2e\n", "line 1 of the list isn't a balance's name"),
     ("GATEWAY_URL= one", "", "GATEWAY_URL isn't set"),
     ("GATEWAY_URL=gateway one", "", "GATEWAY_URL"),
     ("GATEWAY_URL=http://gateway.example one", "", "GATEWAY_URL has to be https"),
@@ -202,6 +205,21 @@ test "a bad list, setting or option stops it before any pairing" {
     run = run_command(arguments, input: input)
     expect run.exit_code == 2 and run.stdout == "" and run.stderr.contains(message)
     expect Peers.heard.is_empty()
+  })
+}
+
+test "a list is checked without a gateway, and a name that can't be sent is refused with it" {
+  (list, message) = each(
+    ("B-1\n%2e%2e\nB-2\n", "line 2 of the list isn't a balance's name"),
+    ("# Room 2\n\nB-1\n  ..;x  \n", "line 4 of the list isn't a balance's name"),
+    ("50%\na;b\n%252e\n..?\n", "line 3 of the list isn't a balance's name"),
+    ("50%\na;b\nB.1\nRoom 2\n# %2e%2e\n", "GATEWAY_URL isn't set"),
+  )
+  source = each("list.txt", "-")
+  with_tool(() => {
+    write_file("list.txt", list)
+    expect run_command("GATEWAY_URL= {source}", input: list)
+      == CommandResult { exit_code: 2, stderr: "pair-balances: {message}\n" }
   })
 }
 
