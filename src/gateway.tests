@@ -74,6 +74,44 @@ test "a name that a server might read as .. is never sent" {
   })
 }
 
+// The parts of a name that could mean something in a path, once or twice decoded.
+table Piece         | text: Str {
+  letter            | "a"
+  dot               | "."
+  dots              | ".."
+  semicolon         | ";"
+  query             | "?"
+  fragment          | "#"
+  space             | " "
+  tildes            | "~~"
+  percent           | "%"
+  hex_of_percent    | "25"
+  hex_of_dot        | "2e"
+  escaped_dot       | "%2E"
+  escaped_slash     | "%2f"
+  escaped_backslash | "%5c"
+  escaped_nul       | "%00"
+  overlong_dot      | "%c0%ae"
+}
+
+type Pieces = List<Piece> where it.size <= 5
+
+test "a name is a balance's just when the HTTP client would send it" (pieces: Pieces) {
+  name = pieces.map(piece => piece.text).join("")
+  if BalanceId.of(name) is some(balance) {
+    _ = talk(
+      [ok(`{"challenge":"c1"}`)],
+      gateway => _ = gateway.request_challenge(balance, due_in(1s)),
+    )
+  } else {
+    _ = talk(
+      [],
+      gateway => expect gateway.api.send("/balances/{name}/challenge", web.Request {})
+        is :invalid(_),
+    )
+  }
+}
+
 fn expect_problem(reply: List<Step>, expected: Problem) {
   _ = talk([reply], gateway => {
     expect gateway.weigh("B-1", any_token(), due_in(1s)) fails expected
