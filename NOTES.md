@@ -15,8 +15,6 @@
   standard error can delay the report by about 7s of those, and let one more request out.
 - **Can the gateway's TLS handshake take over 10s?** The HTTP client gives up on one then, even under
   a longer deadline, and that counts as a missed deadline. It could be raised to 25s at most.
-- **Should a name such as %2e%2e be refused with the list?** It fails just that balance, with the
-  misleading reason that the gateway couldn't be reached.
 
 ## Rules that must always hold
 1. A token is never sent after its expiry less the safety margin, on the client's monotonic clock.
@@ -50,8 +48,6 @@
 - A balance that's listed twice is weighed twice.
 - Blanks around a name are ignored, including no-break spaces. A byte-order mark begins a new line,
   so lists from a Windows editor can be joined.
-- A name can't be . or .., or contain a slash, a backslash or a control character. A list with such a
-  name, or with no names, is refused before any pairing. A name that a server might still read as ..,
-  such as %2e%2e, is never sent, and fails just that balance.
+- A list with no names is refused before any pairing.
 - A weight is printed with the digits that the balance gave. An unstable one is marked "(unstable)",
   and still counts as fetched. No other text from the gateway is ever printed.

@@ -17,6 +17,12 @@ begin with # are skipped. Standard error says which display to go to, and the re
     B-2: FAILED to pair at the code step: the code was rejected
     1 weighed (1 paired, 0 reused), 1 failed
 
+A name can't contain a slash, a backslash or a control character. Nor can it be one that the HTTP
+client won't send: one that a server might read as `.` or `..`, such as `%2e%2e`, `%252e`, `..;x` or
+`..?`, or that has an escape like `%00`. `50%`, `a;b`, `B.1` and `Room 2` are fine. A list with a bad
+name is refused before any pairing, and before GATEWAY_URL is looked at. So away from the lab, run it
+with GATEWAY_URL unset: if that's what it complains of, the list is good.
+
 `--help` lists the options for each deadline, the number of attempts (3), the safety margin (10s) and
 the cache's size (256). The exit code is 0 if every weighing was fetched, 1 if any wasn't, 2 for a bad
 list, option or GATEWAY_URL, and 3 if the report couldn't be written.

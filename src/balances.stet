@@ -1,15 +1,15 @@
 // The names of balances, and the list of them that a technician writes.
 import unicode
+import web
 
 const byte_order_mark = "\u{feff}"
 
 // A name is printed in the report, and is one segment of a path at the gateway.
 pub type BalanceId = Text where is_balance_id(it)
 
+// `object_path` refuses what the HTTP client won't send, such as a name that could be read as "..".
 fn is_balance_id(name: Str) -> Bool {
-  name != ""
-    and name != "."
-    and name != ".."
+  web.object_path("/", name) is not none
     and not name.chars.any(c => c is '/' | '\\' or c.is_unsafe_to_print())
 }
 

@@ -61,17 +61,21 @@ test "each call has the route and the body that README.md gives" {
 }
 
 test "a name can't change the rest of the path" {
-  (name, encoded) = each(("a?b#c", "a%3Fb%23c"), ("a%2fb", "a%252fb"), ("é +&", "%C3%A9%20%2B%26"))
+  (name, encoded) = each(
+    ("50%", "50%25"),
+    ("a;b", "a%3Bb"),
+    ("B.1", "B.1"),
+    ("a?b#c", "a%3Fb%23c"),
+    ("a%2fb", "a%252fb"),
+    ("é +&", "%C3%A9%20%2B%26"),
+  )
   requests =
     talk([ok(`{"challenge":"c1"}`)], gateway => _ = gateway.request_challenge(name, due_in(1s)))
   expect requests[0].starts_with("POST /balances/{encoded}/challenge HTTP/")
 }
 
 test "a name that a server might read as .. is never sent" {
-  name = each("%2e%2e", "..;")
-  _ = talk([], gateway => {
-    expect gateway.weigh(name, any_token(), due_in(1s)) fails :not_reached(_)
-  })
+  expect BalanceId.of(each("%2e%2e", "%252e", "..;", "..;x", "..?", "a;..")) is none
 }
 
 // The parts of a name that could mean something in a path, once or twice decoded.

@@ -188,7 +188,9 @@ fn weigh_and_report(lab: Lab, list: [BalanceId], options: Options) -> u8 {
 
 fn main() -> u8 {
   options = cli.read<Options>("pair-balances") catch e { return cli.report(e) }
-  (gateway, list) = (configured_gateway(), read_list(options.list)) catch e {
+
+  // The list comes first, so that it can be checked without a gateway.
+  (list, gateway) = (read_list(options.list), configured_gateway()) catch e {
     return io.report(2, "pair-balances: {e.reason}")
   }
 
