@@ -1,20 +1,9 @@
 # Notes
 
 ## Open questions
-- **Should tokens outlive a run?** Here they don't. Their expiry is measured on the monotonic clock,
-  which means nothing to a later process, and a file of tokens would be one more place to leak them.
-  So tokens are reused within a run, which can weigh the list many times (`--rounds`).
-- **How often should pairing restart?** SPEC.md sets no limit, but one dead balance would then hold
-  up the report for ever. A balance fails after three attempts, unless the technician asks for more.
-- **How long are the deadlines and the safety margin, and how large is the cache?** SPEC.md gives no
-  numbers, so each is an option with a default.
-- **Should the margin have a minimum?** `--margin 0s` is accepted, and then a token that's sent in
-  time may arrive after its expiry.
 - **How long should an interrupted run wait for output that nobody is reading?** It can't both keep
   its weights and end. Here the signal ends it after 10s, and what's still unwritten is lost. A full
   standard error can delay the report by about 7s of those, and let one more request out.
-- **Can the gateway's TLS handshake take over 10s?** The HTTP client gives up on one then, even under
-  a longer deadline, and that counts as a missed deadline. It could be raised to 25s at most.
 
 ## Rules that must always hold
 1. A token is never sent after its expiry less the safety margin, on the client's monotonic clock.
@@ -40,6 +29,7 @@
   be read. Any other signal, such as SIGHUP, ends it with no report.
 - The client's code is 32 random hex digits, and is new for each attempt.
 - A token's lifetime counts from when it was asked for, and not from when it arrived.
+- `--margin 0s` is allowed, though a token that's sent in time may then arrive after its expiry.
 - A weighing is given up when its token reaches the margin, even if its own deadline is later.
 - If a cached token is refused or runs out during a weighing, the balance is paired again in the same
   round. If that happens to a new token, the balance fails. Other failures keep the token.
