@@ -1,9 +1,10 @@
 # Notes
 
 ## Open questions
-- **How long should an interrupted run wait for output that nobody is reading?** It can't both keep
-  its weights and end. Here the signal ends it after 10s, and what's still unwritten is lost. A full
-  standard error can delay the report by about 7s of those, and let one more request out.
+- **What if LIST can't be read partway through a `--samples` run?** The ticket only covers one that
+  can't be opened. Here the records so far stand, standard error says why, and the exit code is 2.
+- **Will the records be opened in a spreadsheet?** A label is written as it was given, as the ticket
+  asks, so a spreadsheet would run one that begins with `=` as a formula.
 
 ## Rules that must always hold
 1. A token is never sent after its expiry less the safety margin, on the client's monotonic clock.
@@ -13,6 +14,9 @@
 5. The cache never holds more tokens than its limit, however large the lab is.
 6. Every balance on the list is reported, with its own weight or with the reason that it has none.
 7. Interrupting a run never loses a weight that was fetched: rule 6 holds for the round under way.
+8. With `--samples`, every request that's started gets exactly one record, in order, even if the run
+   is interrupted. A weight in it is a stable one, which that request's own balance gave after the
+   request was read. This takes the place of rules 6 and 7, and rules 1 to 5 hold as they are.
 
 ## Other rules
 - Balances are visited one at a time. Those with a live token go first, but the report keeps the
@@ -25,6 +29,8 @@
 - A reply that's read after its deadline is a missed deadline, whatever it says.
 - An error's status counts even if its body is cut off or too large.
 - A request whose reply is still arriving at Ctrl-C or SIGTERM is interrupted, whatever its status.
+- An interrupted run waits 10s for output that nobody is reading, and then loses what's unwritten. A
+  full standard error can delay the output by about 7s of those, and let one more request out.
 - A second Ctrl-C, 200ms or more after the first, ends the program without waiting for its report to
   be read. Any other signal, such as SIGHUP, ends it with no report.
 - The client's code is 32 random hex digits, and is new for each attempt.
@@ -39,5 +45,19 @@
 - Blanks around a name are ignored, including no-break spaces. A byte-order mark begins a new line,
   so lists from a Windows editor can be joined.
 - A list with no names is refused before any pairing.
-- A weight is printed with the digits that the balance gave. An unstable one is marked "(unstable)",
-  and still counts as fetched. No other text from the gateway is ever printed.
+- A weight is printed with the digits that the balance gave. In a round, an unstable one is marked
+  "(unstable)", and still counts as fetched. No other text from the gateway is ever printed.
+
+With `--samples`:
+- A request ends at a line break, a byte-order mark or the end of input. Only line breaks count
+  toward a bad request's line number, as in a list.
+- A request is split at its first tab, so more tabs before the label are blanks. A control character
+  is one of Unicode's category Cc. A comment that isn't UTF-8 is a bad request.
+- A folder is a LIST that can't be opened. A plain file is read up to the size it had at the start.
+- A request that's typed ahead is weighed when its turn comes.
+- An unstable weight is never recorded. If the next ask would be too late, the request still lasts
+  until its settle deadline.
+- If a token reaches its margin and settling runs out of time between two asks, the earlier of the
+  two decides what happens. An ask that's under way at the settle deadline counts even if its token
+  is refused or runs out, so a cached token is then still replaced.
+- A bad request counts as a failed one for the exit code.
