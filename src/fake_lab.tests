@@ -14,15 +14,19 @@ pub const policy = Policy {
 
 // How the gateway treats one request. With `:late`, it does the work at once and delays its reply.
 // With `:garbled`, its reply lacks the last byte of the JSON. With `:served_as`, it does the work
-// and sends a good body under that status. With `:shows`, a weighing has these grams.
+// and sends a good body under that status. With `:shows`, a weighing has these grams. With
+// `:unstable`, it has them and is still moving, and its reply has that delay.
 pub type Quirk =
   | prompt
   | late(Duration)
   | status(Int)
   | served_as(Int)
   | shows(Text)
+  | unstable(Text, Duration)
   | hang_up
   | garbled
+
+pub const wobble: Quirk = :unstable("9.99", 0s)
 
 data Handshake { challenge: Text, next: Text }
 pub data Issued { balance: Text, expires: MonotonicTime }
@@ -60,6 +64,10 @@ pub FakeLab is Peers {
       :status(status) => FakeResponse { status, body: request.header("authorization") else "" }
       :served_as(status) => FakeResponse { ..@serve(balance, route, request), status }
       :shows(grams) => weighing_of(grams)
+      :unstable(grams, delay) => FakeResponse {
+        ..weighing_of(grams, stable: false),
+        delay_ms: delay.ms(),
+      }
       :hang_up => FakeResponse { status: 0 }
       :garbled => FakeResponse { body: @serve(balance, route, request).body.trim_suffix("}") }
     }
@@ -106,8 +114,8 @@ fn FakeLab.serve(edit self, balance: Str, route: Str, request: PeerRequest) -> F
   }
 }
 
-fn weighing_of(grams: Str) -> FakeResponse {
-  FakeResponse { body: "\{\"grams\":\"{grams}\",\"stable\":true}" }
+fn weighing_of(grams: Str, stable: Bool = true) -> FakeResponse {
+  FakeResponse { body: "\{\"grams\":\"{grams}\",\"stable\":{stable}}" }
 }
 
 // The requests of a pairing that gets as far as this many steps.

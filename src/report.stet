@@ -63,6 +63,7 @@ fn why_not_paired(failure: NotPaired) -> Text {
 fn why_not_weighed(failure: NotWeighed) -> Text {
   match failure {
     :token_ran_out => "the token came within the safety margin of its expiry"
+    :unsettled => "the weight didn't settle"
     :failed(:refused) => "the token was rejected"
     :failed(problem) => problem_text(problem)
   }

@@ -1,9 +1,12 @@
 // Weighing with a session. This is the only place that sends a token.
+import tasks
 import ./gateway { Gateway, Problem, Weighing }
 import ./pairing { Session }
 import ./timing { due_in, time_until }
 
-pub type NotWeighed = token_ran_out | failed(Problem)
+const settle_interval = 500ms
+
+pub type NotWeighed = token_ran_out | unsettled | failed(Problem)
 
 pub fn weigh(gateway: Gateway, session: Session, deadline: Duration) -> Weighing {
   // A token goes to its own balance, in a request that has to end before the token is out of date.
@@ -22,6 +25,7 @@ pub fn weigh(gateway: Gateway, session: Session, deadline: Duration) -> Weighing
 
   claim if succeeds { last Gateway.weigh returned result }
   claim if fails NotWeighed.failed(problem) { Gateway.weigh failed problem }
+  claim never fails NotWeighed.unsettled
   claim if fails NotWeighed.token_ran_out {
     last time_until(session.usable_until) returned left and left <= 0s
   }
@@ -38,4 +42,62 @@ pub fn weigh(gateway: Gateway, session: Session, deadline: Duration) -> Weighing
 
     fail NotWeighed.failed(problem)
   }
+}
+
+// Asks until a weight is stable. `deadline` is for each ask.
+pub fn settle(
+  gateway: Gateway,
+  session: Session,
+  deadline: Duration,
+  settle_deadline: Duration,
+) -> Weighing {
+  claim before weigh(_, used, given) { identical(used, session) and given == deadline }
+
+  // It only asks again after an unstable weight, and while the clock shows time left to settle.
+  claim before weigh {
+    weigh never called or (last weigh returned reading and not reading.stable)
+  }
+
+  claim before weigh {
+    weigh never called or any start_settling(given) returned end {
+      given == settle_deadline and last time_until(end) returned left and left > 0s
+    }
+  }
+
+  claim before start_settling { weigh never called }
+
+  // The first stable weight is the result, however late it is, and any failure ends the asking.
+  claim if succeeds {
+    result.stable and last Gateway.weigh(_, session.balance, _, _) returned result
+  }
+
+  claim every Gateway.weigh returned reading {
+    if reading.stable { succeeds and result == reading }
+  }
+
+  claim every weigh failed failure { fails failure }
+  claim if fails NotWeighed.unsettled {
+    any start_settling(given) returned end {
+      given == settle_deadline and last time_until(end) returned left and left <= 0s
+    }
+  }
+
+  end = start_settling(settle_deadline)
+  loop {
+    reading = weigh(gateway, session, deadline)
+    if reading.stable { return reading }
+
+    // An interruption ends this wait, and then the next ask fails without sending anything.
+    _ = tasks.sleep(min(settle_interval, time_until(end)))
+    if time_until(end) <= 0s {
+      fail if session.usable_until <= end { NotWeighed.token_ran_out } else { NotWeighed.unsettled }
+    }
+  }
+}
+
+// Returns the time after which no further ask may start.
+fn start_settling(settle_deadline: Duration) -> MonotonicTime {
+  claim last due_in(settle_deadline) returned result
+
+  due_in(settle_deadline)
 }

@@ -2,7 +2,7 @@ import client
 import fake_net { ConnectOutcome }
 import tasks
 import server/scenarios { Peers }
-import ./fake_lab { FakeLab, policy, steps_of, with_gateway }
+import ./fake_lab { FakeLab, Quirk, policy, steps_of, with_gateway, wobble }
 import ./pairing
 
 with fake_net, Http = client.new_pool(quiet: true), Peers = FakeLab {}
@@ -58,4 +58,73 @@ test "a token isn't sent again when its connection is lost" {
   })
 
   expect Peers.heard == steps_of("B-1") + ["B-1 weighing"]
+}
+
+// ## Settling
+
+const stable = Weighing { grams: "1.50", stable: true }
+
+fn asks() -> Int { Peers.heard.count(request => request == "B-1 weighing") }
+
+// The simulated network adds a few milliseconds to each ask.
+fn has_taken(start: MonotonicTime, expected: Duration) -> Bool {
+  expected <= Clock.monotonic() - start <= expected + 20ms
+}
+
+test "settling waits 500ms after each unstable weight, and ends at the first stable one" {
+  Peers.quirks["B-1 weighing"] = [wobble, :unstable("9.98", 300ms), :prompt, wobble]
+  with_gateway(gateway => {
+    (session, start) = (aged_session(gateway, 1m), Clock.monotonic())
+    expect settle(gateway, session, 10s, 10s) == stable
+    expect has_taken(start, 1300ms)
+  })
+
+  expect asks() == 3
+}
+
+test "no further ask starts after the settle deadline" {
+  (settle_deadline, expected) = each((1us, 1), (500ms, 1), (550ms, 2), (1300ms, 3), (10s, 20))
+  Peers.quirks["B-1 weighing"] = List.filled(expected, wobble)
+  with_gateway(gateway => {
+    (session, start) = (aged_session(gateway, 1m), Clock.monotonic())
+    expect settle(gateway, session, 10s, settle_deadline) fails :unsettled
+    expect has_taken(start, settle_deadline)
+  })
+
+  expect asks() == expected
+}
+
+test "an ask that's under way at the settle deadline keeps its own, and counts" {
+  Peers.quirks["B-1 weighing"] = [wobble, :late(9s), wobble, :late(11s), :unstable("9.98", 9s)]
+  with_gateway(gateway => {
+    session = aged_session(gateway, 1m)
+    expect settle(gateway, session, 10s, 1s) == stable
+    expect settle(gateway, session, 10s, 1s) fails :failed(:too_slow)
+    expect settle(gateway, session, 10s, 1s) fails :unsettled
+  })
+
+  expect asks() == 5
+}
+
+test "between two asks, the earlier of the margin and the settle deadline is the reason" {
+  (time_left, reason) = each(
+    (1200ms, NotWeighed.token_ran_out),
+    (1300ms, NotWeighed.token_ran_out),
+    (1400ms, NotWeighed.unsettled),
+  )
+  Peers.quirks["B-1 weighing"] = List.filled(3, wobble)
+  with_gateway(gateway => {
+    expect settle(gateway, aged_session(gateway, time_left), 10s, 1300ms) fails reason
+  })
+
+  expect asks() == 3
+}
+
+test "a token isn't sent past its margin while settling" {
+  Peers.quirks["B-1 weighing"] = [wobble, wobble]
+  with_gateway(gateway => {
+    expect settle(gateway, aged_session(gateway, 800ms), 10s, 10s) fails :token_ran_out
+  })
+
+  expect asks() == 2
 }
