@@ -1,4 +1,5 @@
-// A round fetches one weighing from each balance on a list, and pairs those that need it.
+// A round fetches one weighing from each balance on a list, and pairs those that need it. A sample
+// is weighed in the same way, but on one balance, and its weight has to settle.
 import ./balances { BalanceId }
 import ./gateway { Gateway, Weighing }
 import ./pairing { NotPaired, Policy, Session, was_paired }
@@ -22,6 +23,7 @@ pub fn run(lab: Lab, edit cache: TokenCache, list: [BalanceId]) -> List<Visit> {
   claim result.size == list.size and every at, balance in list { result[at].balance == balance }
 
   claim every visit in result { is_outcome_of(visit.balance, visit.outcome) }
+  claim weighing.settle never called
 
   // No weight that was fetched is lost, even if the run is interrupted. `gateway.send` then fails
   // at once for each balance that's left.
@@ -73,18 +75,49 @@ pub fn run(lab: Lab, edit cache: TokenCache, list: [BalanceId]) -> List<Visit> {
   visits
 }
 
+pub fn weigh_sample(
+  lab: Lab,
+  edit cache: TokenCache,
+  balance: BalanceId,
+  settle_deadline: Duration,
+) -> Outcome {
+  // A weight is a stable one that this balance gave during this call, and no stable one is lost.
+  claim is_outcome_of(balance, result)
+  claim if result is :weighed(_, reading) { reading.stable }
+  claim every Gateway.weigh(_, asked, _, _) returned reading {
+    asked == balance and (not reading.stable or has_weight(result, reading))
+  }
+
+  claim before weighing.weigh(_, session, _) { (old cache).holds(session) or was_paired(session) }
+  claim only_gains_paired(cache, old cache)
+
+  // Nobody is sent to the display a second time, once a pairing has ended.
+  claim pairing.pair.calls.size <= 1
+
+  reuse_token(lab, edit cache, balance, settle_deadline)
+    else pair_and_weigh(lab, edit cache, balance, settle_deadline)
+}
+
 // Returns none if the balance has to be paired.
-fn reuse_token(lab: Lab, edit cache: TokenCache, balance: BalanceId) -> Outcome? {
+fn reuse_token(
+  lab: Lab,
+  edit cache: TokenCache,
+  balance: BalanceId,
+  settle_deadline: Duration? = none,
+) -> Outcome? {
   claim before Gateway.weigh(_, asked, _, _) { asked == balance }
   claim before weighing.weigh(_, session, _) { (old cache).holds(session) }
   claim only_gains_paired(cache, old cache)
   claim if result is some(outcome) { is_outcome_of(balance, outcome) and is_reused(outcome) }
   claim every Gateway.weigh(_, asked, _, _) returned weight {
-    asked == balance and has_weight(result, weight)
+    asked == balance and (not is_final(weight, settle_deadline) or has_weight(result, weight))
   }
 
+  claim if result is some(:weighed(_, reading)) { is_final(reading, settle_deadline) }
+  claim if settle_deadline is none { weighing.settle never called }
+
   session = try cache.find(balance, Clock.monotonic())
-  reading = weighing.weigh(lab.gateway, session, lab.weighing_deadline) catch failure {
+  reading = fetch_weight(lab, session, settle_deadline) catch failure {
     if not is_token_spent(failure) { return :not_weighed(:reused, failure) }
     cache.forget(balance)
     return none
@@ -93,7 +126,12 @@ fn reuse_token(lab: Lab, edit cache: TokenCache, balance: BalanceId) -> Outcome?
   :weighed(:reused, reading)
 }
 
-fn pair_and_weigh(lab: Lab, edit cache: TokenCache, balance: BalanceId) -> Outcome {
+fn pair_and_weigh(
+  lab: Lab,
+  edit cache: TokenCache,
+  balance: BalanceId,
+  settle_deadline: Duration? = none,
+) -> Outcome {
   claim before Gateway.weigh(_, asked, _, _) {
     asked == balance and Gateway.request_token(_, balance, _, _, _) returned _
   }
@@ -102,21 +140,32 @@ fn pair_and_weigh(lab: Lab, edit cache: TokenCache, balance: BalanceId) -> Outco
   claim only_gains_paired(cache, old cache)
   claim is_outcome_of(balance, result) and not is_reused(result)
   claim every Gateway.weigh(_, asked, _, _) returned weight {
-    asked == balance and has_weight(result, weight)
+    asked == balance and (not is_final(weight, settle_deadline) or has_weight(result, weight))
   }
+
+  claim if result is :weighed(_, reading) { is_final(reading, settle_deadline) }
+  claim if settle_deadline is none { weighing.settle never called }
 
   session = Frozen.of(pairing.pair(lab.gateway, balance, lab.policy)) catch failure {
     return :not_paired(failure)
   }
 
   // The session is only kept after its weighing, so that a refused token doesn't push out another.
-  reading = weighing.weigh(lab.gateway, session, lab.weighing_deadline) catch failure {
+  reading = fetch_weight(lab, session, settle_deadline) catch failure {
     if not is_token_spent(failure) { cache.keep(session, Clock.monotonic()) }
     return :not_weighed(:paired, failure)
   }
 
   cache.keep(session, Clock.monotonic())
   :weighed(:paired, reading)
+}
+
+// Without a settle deadline, the first weight will do.
+fn fetch_weight(lab: Lab, session: Session, settle_deadline: Duration?) -> Weighing {
+  match settle_deadline {
+    none => weighing.weigh(lab.gateway, session, lab.weighing_deadline)
+    some(limit) => weighing.settle(lab.gateway, session, lab.weighing_deadline, limit)
+  }
 }
 
 fn is_token_spent(failure: NotWeighed) -> Bool { failure is :token_ran_out | :failed(:refused) }
@@ -128,8 +177,15 @@ spec fn is_outcome_of(balance: BalanceId, outcome: Outcome) -> Bool {
     :not_weighed(_, reason) => any weighing.weigh(_, session, _) failed failure {
       session.balance == balance and failure == reason
     }
+      or any weighing.settle(_, session, _, _) failed failure {
+        session.balance == balance and failure == reason
+      }
     :not_paired(reason) => pairing.pair(_, balance, _) failed reason
   }
+}
+
+spec fn is_final(reading: Weighing, settle_deadline: Duration?) -> Bool {
+  reading.stable or settle_deadline is none
 }
 
 spec fn has_weight(outcome: Outcome?, reading: Weighing) -> Bool {

@@ -2,7 +2,7 @@ import client
 import fake_net
 import tasks
 import server/scenarios { Peers }
-import ./fake_lab { FakeLab, Quirk, policy, steps_of, with_gateway }
+import ./fake_lab { FakeLab, Quirk, policy, steps_of, with_gateway, wobble }
 import ./gateway { Problem }
 import ./pairing { Step }
 
@@ -25,7 +25,12 @@ fn last_round(list: [BalanceId], pauses: [Duration], capacity: Int = 9) -> List<
     visits.map(visit => visit.outcome)
   })
 
-  // Every weighing request followed its balance's completed pairing.
+  expect_paired_before_weighed()
+  outcomes
+}
+
+// Every weighing request followed its balance's completed pairing.
+fn expect_paired_before_weighed() {
   expect before Peers.respond(request) {
     if request.route is [_, _, balance, "weighing"] {
       any Peers.respond(earlier) returned response {
@@ -33,8 +38,6 @@ fn last_round(list: [BalanceId], pauses: [Duration], capacity: Int = 9) -> List<
       }
     }
   }
-
-  outcomes
 }
 
 test "a live token is reused" {
@@ -163,6 +166,41 @@ test "a live token is only dropped when the cache is full of live ones" (
     == list.map(balance => if live.has(balance) { reused } else { paired })
 }
 
+// ## Samples
+
+// Weighs this many samples on B-1. Each has time for three asks.
+fn samples(count: Int) -> List<Outcome> {
+  with_gateway(gateway => {
+    lab = Lab { gateway, policy, weighing_deadline: 10s }
+    var cache = TokenCache.new(9)
+    List.filled_by(count, _ => weigh_sample(lab, edit cache, "B-1", 1300ms))
+  })
+}
+
+test "a sample that doesn't settle keeps its token" {
+  Peers.quirks["B-1 weighing"] = List.filled(8, wobble)
+  expect samples(3)
+    == [:not_weighed(:paired, :unsettled), :not_weighed(:reused, :unsettled), reused]
+}
+
+test "a cached token that's spent while settling is replaced, and settling starts afresh" {
+  Peers.lifetime_seconds = 15
+  spent = each(Quirk.status(401), :late(9s))
+  Peers.quirks["B-1 weighing"] = [:prompt, wobble, wobble, spent, wobble, wobble]
+  expect samples(2) == [paired, paired]
+  expect Peers.tokens.size == 2
+}
+
+test "a new token that's spent while settling fails its sample, and isn't kept" {
+  Peers.lifetime_seconds = 15
+  (spent, reason) = each(
+    (Quirk.status(401), NotWeighed.failed(:refused)),
+    (Quirk.late(9s), NotWeighed.token_ran_out),
+  )
+  Peers.quirks["B-1 weighing"] = [wobble, spent]
+  expect samples(2) == [:not_weighed(:paired, reason), paired]
+}
+
 // ## A plain model of SPEC.md and NOTES.md
 
 table problem_from(trouble: Trouble) -> Problem? {
@@ -177,7 +215,8 @@ table problem_from(trouble: Trouble) -> Problem? {
 data Model {
   troubles: List<(Name, Route, Trouble)>,
   capacity: Int,
-  cached: List<Name> = [],  // the one that was used longest ago is first
+  is_moving: Map<Text, List<Bool>> = Map(),  // for each of a balance's coming weighings
+  cached: List<Name> = [],                   // the one that was used longest ago is first
   sent: List<Text> = [],
   max_replies: Int? = none,  // the request after these is interrupted
 }
@@ -199,14 +238,25 @@ fn Model.attempt(edit self, name: Name) -> NotPaired? {
   none
 }
 
+// Only samples meet unstable weights here, and their 1300ms to settle has time for three asks.
+fn Model.settle(edit self, name: Name) -> NotWeighed? {
+  for _ in 0..3 {
+    edit coming = @is_moving.get_or_insert(name.id, [])
+    if coming.is_empty() or not coming.remove(0) { return :failed(try @ask(name, :weighing)) }
+    @sent.push("{name.id} weighing")
+  }
+
+  :unsettled
+}
+
 fn Model.weigh(edit self, name: Name, access: Access) -> Outcome {
   @cached.retain(other => other != name)
-  answer = @ask(name, :weighing)
-  if answer is not some(:refused) { @cached.push(name) }
+  answer = @settle(name)
+  if answer is not some(:failed(:refused)) { @cached.push(name) }
   if @cached.size > @capacity { _ = @cached.remove(0) }
 
-  problem = answer else return :weighed(access, Weighing { grams: "{Int(name)}", stable: true })
-  :not_weighed(access, :failed(problem))
+  reason = answer else return :weighed(access, Weighing { grams: "{Int(name)}", stable: true })
+  :not_weighed(access, reason)
 }
 
 fn Model.reuse(edit self, name: Name) -> Outcome? {
@@ -275,4 +325,51 @@ test "every request, weight and reason is the one that the model gives" (
     expect visits == model.round(names)
     expect Peers.heard == model.sent
   })
+}
+
+// The trouble with a weighing comes after some unstable weights. With these limits, troubles and
+// short pauses take less than the hour that a token lasts here.
+type Wobbles = Int where 0 <= it <= 7
+type Script = List<(Name, Route, Trouble, Wobbles)> where it.size <= 40
+type Samples = List<(Name, Pause)> where it.size <= 16
+type Pause = none_at_all | short | until_tokens_expire
+
+test "every sample's requests, and its weight or reason, are those that the model gives" (
+  requests: Samples,
+  script: Script,
+  capacity: Few,
+) {
+  set_time_limit(120s)
+  Peers.lifetime_seconds = 3600
+  for name in Name.all { Peers.grams[name.id] = "{Int(name)}" }
+
+  var model = Model { troubles: [], capacity }
+  for (name, route, trouble, wobbles) in script {
+    edit quirks = Peers.quirks.get_or_insert("{name.id} {route}", [])
+    if route is :weighing {
+      quirks.append(List.filled(wobbles, wobble))
+      model.is_moving.get_or_insert(name.id, []).append(List.filled(wobbles, true) + [false])
+    }
+
+    quirks.push(trouble.quirk)
+    model.troubles.push((name, route, trouble))
+  }
+
+  with_gateway(gateway => {
+    lab = Lab { gateway, policy, weighing_deadline: 10s }
+    var cache = TokenCache.new(capacity), plain = copy model
+    for (name, pause) in requests {
+      if pause is :short { _ = tasks.sleep(20s) }
+      if pause is :until_tokens_expire {
+        _ = tasks.sleep(1h)
+        plain.cached.clear()
+      }
+
+      expected = plain.reuse(name) else plain.pair(name)
+      expect weigh_sample(lab, edit cache, name.id, 1300ms) == expected
+      expect Peers.heard == plain.sent
+    }
+  })
+
+  expect_paired_before_weighed()
 }
