@@ -1,0 +1,60 @@
+// Requests to weigh a sample, which are read one at a time as they arrive.
+import io
+import unicode
+import ./balances { BalanceId, byte_order_mark, is_blank_or_comment }
+
+pub type Label = Text where not it.is_empty() and not it.has_controls()
+
+pub data Sample { balance: BalanceId, label: Label }
+pub type Request = sample(Sample) | bad(line_number: Int)
+
+pub type Requests { input: io.Reader, line_number: Int = 1 }
+
+// Reads standard input if there's no path. This doesn't wait for any input.
+pub fn Requests.open(path: Path?) -> Requests {
+  // Otherwise a folder would open, and only fail at the first read.
+  if path is some(named) and io.stat(named)?.kind is some(:folder) {
+    fail io.error(named, :is_folder)
+  }
+
+  Requests { input: io.reader_or_stdin(path) }
+}
+
+// Skips blank lines and comments. Returns none at the end of the input.
+pub fn Requests.next(edit self) -> Request? {
+  loop {
+    line_number = @line_number
+    bytes = try @read_line()
+    line = unicode.trim(bytes.utf8() else return :bad(line_number))
+    if is_blank_or_comment(line) { continue }
+    return :sample(parse_sample(line) else return :bad(line_number))
+  }
+}
+
+// As in a list, a byte-order mark ends a line too, but doesn't count toward the line numbers.
+fn Requests.read_line(edit self) -> List<u8>? {
+  var size = 0
+  while @input.fill(size + 1) > size {
+    size += 1
+    seen = @input.buffered()[..size]
+    if seen.ends_with(byte_order_mark) { break }
+    if seen.ends_with("\n") {
+      @line_number += 1
+      break
+    }
+  }
+
+  if size == 0 { return none }
+  seen = @input.buffered()[..size]
+  line = copy seen.strip_suffix(byte_order_mark) else seen
+  @input.skip(size)
+  line
+}
+
+fn parse_sample(line: Str) -> Sample? {
+  (name, label) = line.cut('\t')
+  Sample {
+    balance: try BalanceId.of(unicode.trim(name)),
+    label: try Label.of(unicode.trim(try label)),
+  }
+}
