@@ -23,7 +23,7 @@ fn line_for(visit: Visit) -> Text {
   "{visit.balance}: {describe(visit.outcome)}\n"
 }
 
-fn describe(outcome: Outcome) -> Text {
+pub fn describe(outcome: Outcome) -> Text {
   // A failure can't be mistaken for a weight, and a weight has the balance's own digits.
   claim result.starts_with("FAILED") == (outcome is not :weighed(_, _))
   claim if outcome is :weighed(_, reading) {
@@ -42,7 +42,7 @@ fn describe(outcome: Outcome) -> Text {
   }
 }
 
-table access_text(access: Access) -> Str {
+pub table access_text(access: Access) -> Str {
   :paired => "paired"
   :reused => "token reused"
 }
