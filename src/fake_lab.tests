@@ -33,6 +33,7 @@ pub data Issued { balance: Text, expires: MonotonicTime }
 
 // `quirks` and `heard` name a request by its balance and its route, as in "B-1 code".
 pub shared data FakeLab {
+  margin: Duration = policy.safety_margin,  // the client's
   lifetime_seconds: Int = 900,
   lifetimes: Map<Text, Int> = Map(),  // in seconds, for balances whose tokens differ from that
   grams: Map<Text, Text> = Map(),     // what each balance shows, if that isn't 1.50
@@ -78,7 +79,7 @@ fn FakeLab.check_token(self, balance: Str, request: PeerRequest) {
   token = (request.header("authorization") else "").trim_prefix("Bearer ")
   issued = @tokens.get(token) else panic("the gateway never issued this token")
   expect issued.balance == balance
-  expect Clock.monotonic() <= issued.expires - policy.safety_margin
+  expect Clock.monotonic() <= issued.expires - @margin
 }
 
 fn FakeLab.serve(edit self, balance: Str, route: Str, request: PeerRequest) -> FakeResponse {

@@ -1,6 +1,7 @@
 // pair-balances [OPTIONS] LIST
 //
 // Pairs each balance in LIST through the gateway at GATEWAY_URL, and fetches a weighing from it.
+// With --samples, LIST is a stream of requests, and each gets a stable weight and a record.
 import cli
 import client
 import error
@@ -14,7 +15,9 @@ import ./gateway { Gateway }
 import ./interruption { is_interrupted, was_interrupted }
 import ./pairing { Attempts, Deadlines, Policy, Session, was_paired }
 import ./report
+import ./requests { Requests }
 import ./rounds { Lab }
+import ./samples
 import ./token { Token }
 import ./token_cache { Capacity, TokenCache }
 import ./weighing
@@ -68,6 +71,12 @@ claim before weighing.weigh(_, _, deadline) {
   any cli.read<Options> returned options { deadline == options.weighing_deadline }
 }
 
+claim before weighing.settle(_, _, _, settle_deadline) {
+  any cli.read<Options> returned options {
+    options.samples and settle_deadline == options.settle_deadline
+  }
+}
+
 claim before TokenCache.new(capacity) {
   TokenCache.new never called
     and any cli.read<Options> returned options { capacity == options.cache_size }
@@ -79,6 +88,7 @@ claim before rounds.run(_, _, list) { balances.parse_list returned list }
 // Pairs lab balances through the gateway at GATEWAY_URL, and fetches a weighing from each.
 data Options {
   list: cli.FileOrDash,                   // the balances' names, one on each line
+  samples: Bool,                          // LIST has requests, NAME<tab>LABEL, to answer in CSV
   rounds: Count = 1,                      // how many times to weigh the list
   pause: Span = 60s,                      // the wait between rounds
   attempts: Attempts = 3,                 // how many times a pairing may start
@@ -89,7 +99,8 @@ data Options {
   code_deadline: Deadline = 10s,          // for the exchange of codes
   token_deadline: Deadline = 5s,          // for the gateway to give a token
   weighing_deadline: Deadline = 10s,      // for a weighing
-}
+  settle_deadline: Deadline = 10s,        // for a sample's weight to become stable
+} where not (samples and rounds > 1), "--samples can't be used with --rounds"
 
 Options is cli.Cli { list as "LIST" }
 
@@ -133,6 +144,13 @@ fn read_list(file: cli.FileOrDash) -> List<BalanceId> {
   if list.is_empty() { fail CannotStart { reason: "the list names no balances" } }
 
   list
+}
+
+type Work = list(List<BalanceId>) | requests(Requests)
+
+fn open_work(options: Options) -> Work {
+  if not options.samples { return :list(read_list(options.list)) }
+  :requests(Requests.open(options.list.path()) catch e { fail CannotStart { reason: "{e}" } })
 }
 
 // Returns whether every weighing was fetched.
@@ -186,11 +204,28 @@ fn weigh_and_report(lab: Lab, list: [BalanceId], options: Options) -> u8 {
   if is_complete { 0 } else { 1 }
 }
 
+// Returns the exit code.
+fn weigh_and_record(lab: Lab, edit requests: Requests, options: Options) -> u8 {
+  is_complete = samples.answer_all(
+    lab,
+    edit requests,
+    options.cache_size,
+    options.settle_deadline,
+  ) catch failure {
+    return match failure {
+      samples.InputLost(e) => io.report(2, "pair-balances: {e.cause}")
+      io.Error(e) => io.report(3, "pair-balances: a record was lost: {e}")
+    }
+  }
+
+  if is_complete { 0 } else { 1 }
+}
+
 fn main() -> u8 {
   options = cli.read<Options>("pair-balances") catch e { return cli.report(e) }
 
   // The list comes first, so that it can be checked without a gateway.
-  (list, gateway) = (read_list(options.list), configured_gateway()) catch e {
+  var (work, gateway) = (open_work(options), configured_gateway()) catch e {
     return io.report(2, "pair-balances: {e.reason}")
   }
 
@@ -198,8 +233,14 @@ fn main() -> u8 {
 
   // The report gives each failure, so the HTTP client needn't log them too.
   with Http = client.new_pool(quiet: true) {
-    (exit_code, received) =
-      sockets.until_signal([:int, :term], grace_period, () => weigh_and_report(lab, list, options))
+    (exit_code, received) = sockets.until_signal(
+      [:int, :term],
+      grace_period,
+      () => match edit work {
+        :list(list) => weigh_and_report(lab, list, options)
+        :requests(requests) => weigh_and_record(lab, edit requests, options)
+      },
+    )
     if received is some(signal) { Signals.exit_with_signal(signal) }
     exit_code
   }

@@ -1,10 +1,11 @@
 // These tests run the real main against a fake gateway, on a simulated machine.
+import time
 import unix
 import server/scenarios {
   CommandResult, HostProcess, Peers, becomes_true, peer_address, run_command, start_command,
   write_file,
 }
-import ./fake_lab { FakeLab, Quirk, steps_of }
+import ./fake_lab { FakeLab, Quirk, steps_of, wobble }
 
 with scenarios, Peers = FakeLab {}
 
@@ -360,5 +361,160 @@ test "whichever request is interrupted, each balance keeps what the gateway had 
       (lines.count(": paired"), lines.count(": token"), lines.count("FAILED"))
     totals = "{paired + reused} weighed ({paired} paired, {reused} reused), {failed} failed\n"
     expect printed == "{first_report}Round 2 of 3\n{lines}{totals}"
+  })
+}
+
+// ## Samples
+
+const header = "time,balance,sample,grams,result\n"
+
+// Puts TIME in place of each time, which has to be a whole second in UTC.
+fn without_times(records: Str) -> Text {
+  var text = ""
+  for line in records.split('\n') {
+    (first, _) = line.cut(',')
+    is_time = first.size == 20 and first.ends_with("Z") and time.parse(first) is not none
+    text.add(if is_time { "TIME{line.trim_prefix(first)}\n" } else { "{line}\n" })
+  }
+
+  copy text.trim_suffix("\n")
+}
+
+fn times_heard(request: Str) -> Int { Peers.heard.count(heard => heard == request) }
+
+test "each request is answered before the next is sent, and a balance is only paired once" {
+  Peers.grams["B"] = "12.3450"
+  Peers.quirks["A weighing"] = [
+    :unstable("12.3391", 0s),
+    :unstable("12.3448", 0s),
+    :shows("12.3450"),
+    :shows("-0.5000"),
+  ]
+  with_tool(() => {
+    process = start_command("--samples -")
+    for at, line in ["A\tS-1", "B\tSalt, \"dry\"", " A \t 2027/014 "] {
+      expect becomes_true(1m, () => process.stdout().count("\n") == at + 1)
+      process.type_text("{line}\n")
+    }
+
+    expect becomes_true(1m, () => process.stdout().count("\n") == 4)
+    process.close_input()
+    expect process.wait_for_exit(1s) == 0
+    expect without_times(process.stdout())
+      == header
+        + [
+          "TIME,A,S-1,12.3450,paired\n",
+          "TIME,B,\"Salt, \"\"dry\"\"\",12.3450,paired\n",
+          "TIME,A,2027/014,-0.5000,token reused\n",
+        ].join("")
+    expect times_heard("A challenge") == 1 and times_heard("B challenge") == 1
+  })
+}
+
+test "a request that's bad, or fails to pair or to settle, has its record and the run goes on" {
+  Peers.grams["B"] = "12.3450"
+  Peers.quirks["X challenge"] = List.filled(9, Quirk.status(408))
+  Peers.quirks["B weighing"] = List.filled(3, wobble)
+  with_tool(() => {
+    run = run_command(
+      "--samples --settle-deadline 1300ms -",
+      input: "# morning\nA\n..\tS-1\nX\tS-2\nB\tS-3\nB\tS-4",
+    )
+    expect run.exit_code == 1
+    expect without_times(run.stdout) == """
+      time,balance,sample,grams,result
+      ,,,,FAILED: line 2 isn't a request
+      ,,,,FAILED: line 3 isn't a request
+      ,X,S-2,,"FAILED to pair at the challenge step: the deadline was missed, and no attempts are left"
+      ,B,S-3,,FAILED to weigh (paired): the weight didn't settle
+      TIME,B,S-4,12.3450,token reused
+
+      """
+    expect Peers.heard
+      == List<Text>.filled(3, "X challenge") + steps_of("B") + List<Text>.filled(4, "B weighing")
+  })
+}
+
+test "a cached token that reaches its margin while settling is replaced" {
+  Peers.lifetime_seconds = 2
+  Peers.margin = 1200ms
+  Peers.quirks["A weighing"] = [:shows("1.0000"), wobble, wobble, :shows("2.0000")]
+  with_tool(() => {
+    run = run_command("--samples --margin 1200ms -", input: "A\tS-1\nA\tS-2\n")
+    expect run.exit_code == 0
+    expect without_times(run.stdout)
+      == "{header}TIME,A,S-1,1.0000,paired\nTIME,A,S-2,2.0000,paired\n"
+    expect Peers.heard
+      == steps_of("A") + List<Text>.filled(3, "A weighing") + steps_of("A") + ["A weighing"]
+  })
+}
+
+test "a record has the time when its stable weight arrived" {
+  Peers.quirks["A confirmation"] = [:late(20s)]
+  Peers.quirks["A weighing"] = [:unstable("1", 3s), :late(7s)]
+  with_tool(() => {
+    start = Clock.now()
+    run = run_command("--samples -", input: "A\tS-1\nB\tS-2\n")
+    recorded = time.parse(run.stdout.lines()[1].cut(',').0) else panic("there's no time")
+    expect start + 29.5s < recorded < start + 31s
+  })
+}
+
+test "settling has 10s by default, and --pause has no effect" {
+  Peers.quirks["A weighing"] = List.filled(20, wobble)
+  with_tool(() => {
+    write_file("requests", "A\tS-1\nA\tS-2\n")
+    process = start_command("--samples --rounds 1 --pause 1h requests")
+    expect process.wait_for_exit(11s) == 1
+    expect without_times(process.stdout())
+      == header
+        + ",A,S-1,,FAILED to weigh (paired): the weight didn't settle\nTIME,A,S-2,1.50,token reused\n"
+    expect times_heard("A weighing") == 21
+  })
+}
+
+test "with no requests it prints the header and succeeds, and a bad one alone fails the run" {
+  with_tool(() => {
+    expect run_command("--samples -", input: each("", "# none\n\n"))
+      == CommandResult { exit_code: 0, stdout: header }
+    expect run_command("--samples -", input: "A")
+      == CommandResult { exit_code: 1, stdout: "{header},,,,FAILED: line 1 isn't a request\n" }
+    expect Peers.heard.is_empty()
+  })
+}
+
+test "the options, LIST and GATEWAY_URL are refused in that order, with no output" {
+  (arguments, input, message) = each(
+    ("--samples --rounds 2 missing.txt", "", "--samples can't be used with --rounds"),
+    ("--samples --settle-deadline 0s -", "B-1\tS-1\n", "must be more than 0s"),
+    ("--samples missing.txt", "", "no such file"),
+    ("--samples .", "", "folder"),
+    ("--samples -", "%2e%2e\tS-1\nB-1\tS-2\n", "GATEWAY_URL isn't set"),
+    ("--settle-deadline 5s list.txt", "", "line 2 of the list isn't a balance's name"),
+  )
+  with_tool(() => {
+    write_file("list.txt", "B-1\nB-2\tS-1\n")
+    run = run_command("GATEWAY_URL= {arguments}", input: input)
+    expect run.exit_code == 2 and run.stdout == "" and run.stderr.contains(message)
+  })
+}
+
+test "without --samples, an unstable weight is reported at once" {
+  Peers.quirks["B-1 weighing"] = [wobble]
+  with_tool(() => {
+    run = run_command("--settle-deadline 5s one")
+    expect run.exit_code == 0 and run.stdout.starts_with("B-1: paired, 9.99 g (unstable)\n")
+  })
+}
+
+test "once the header or a record can't be written, nothing more is sent, and it exits with 3" {
+  has_header = each(false, true)
+  with_tool(() => {
+    process = start_command("--samples -")
+    if has_header { expect becomes_true(1s, () => process.stdout() == header) }
+    process.close_output()
+    process.type_text("A\tS-1\nB\tS-2\n")
+    expect process.wait_for_exit(1m) == 3
+    expect Peers.heard == if has_header { steps_of("A") + ["A weighing"] } else { [] }
   })
 }

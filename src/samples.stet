@@ -1,0 +1,88 @@
+// Answers requests for samples, one at a time, and prints the record of each.
+import io
+import tasks
+import ./interruption { is_interrupted, was_interrupted }
+import ./pairing { Session, was_paired }
+import ./records
+import ./requests { Request, Requests }
+import ./rounds { Lab }
+import ./token_cache { Capacity, TokenCache }
+
+pub data InputLost { cause: io.Error }
+
+// Returns whether every request got a weight.
+pub fn answer_all(
+  lab: Lab,
+  edit requests: Requests,
+  cache_size: Capacity,
+  settle_deadline: Duration,
+) -> Bool {
+  // After the header, each request gets one record, which is written before the next is taken.
+  claim before next_request { print.calls.size == next_request.calls.size + 1 }
+  claim before print(text) {
+    print.calls.size == next_request.calls.size
+      and if print called { is_record_of_latest(text) } else { text == records.header }
+  }
+
+  claim if succeeds {
+    last next_request returned none and print.calls.size == next_request.calls.size
+  }
+
+  // A balance is only weighed for the request that was just read, and not once a record is lost.
+  claim before rounds.weigh_sample(_, _, balance, _) {
+    last next_request returned some(:sample(sample))
+      and balance == sample.balance
+      and print.calls.size == next_request.calls.size
+      and print never failed
+  }
+
+  claim if succeeds {
+    result
+      == (next_request never returned some(:bad(_))
+        and every rounds.weigh_sample returned outcome { outcome is :weighed(_, _) })
+  }
+
+  print(records.header)
+  var cache = TokenCache.new(cache_size), is_complete = true
+  while next_request(edit requests) is some(request) {
+    invariant every session: Session {
+      if cache.holds(session) { was_paired(session) }
+    }
+
+    match request {
+      :sample(sample) => {
+        outcome = rounds.weigh_sample(lab, edit cache, sample.balance, settle_deadline)
+        if outcome is not :weighed(_, _) { is_complete = false }
+        print(records.of_sample(sample, outcome, Clock.now()))
+      }
+      :bad(line_number) => {
+        is_complete = false
+        print(records.of_bad_request(line_number))
+      }
+    }
+  }
+
+  is_complete
+}
+
+// Returns none at the end of the input, or once the run is interrupted.
+fn next_request(edit requests: Requests) -> Request? {
+  request = requests.next() catch cause {
+    if is_interrupted() { return none }
+    fail InputLost { cause }
+  }
+
+  if is_interrupted() { none } else { request }
+}
+
+// An interruption doesn't cut a record off.
+fn print(text: Str) { tasks.uncanceled(forever, () => io.write_stdout(text)) }
+
+spec fn is_record_of_latest(text: Str) -> Bool {
+  last next_request returned some(request) and match request {
+    :sample(sample) => last rounds.weigh_sample(_, _, sample.balance, _) returned outcome
+      and last records.of_sample(sample, outcome, _) returned made
+      and made == text
+    :bad(line_number) => text == records.of_bad_request(line_number)
+  }
+}
