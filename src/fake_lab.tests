@@ -40,7 +40,8 @@ pub shared data FakeLab {
   next_token: Text? = none,           // if it isn't to be a made-up one
   quirks: Map<Text, List<Quirk>> = Map(),
   heard: List<Text> = [],
-  max_replies: Int? = none,  // it says nothing once it has heard more requests than this
+  max_replies: Int? = none,      // it says nothing once it has heard more requests than this
+  has_stragglers: Bool = false,  // a request may be held up until a later pairing has begun
   handshakes: Map<Text, Handshake> = Map(),
   codes: List<Text> = [],  // the client's
   tokens: Map<Text, Issued> = Map(),
@@ -87,11 +88,16 @@ fn FakeLab.serve(edit self, balance: Str, route: Str, request: PeerRequest) -> F
   if route == "weighing" { return weighing_of(@grams.get(balance) else "1.50") }
 
   if route == "challenge" {
-    @handshakes[balance] = Handshake { challenge: "c{serial}", next: "confirmation" }
+    @handshakes[@handshake_key(balance, "c{serial}")] = Handshake {
+      challenge: "c{serial}",
+      next: "confirmation",
+    }
+
     return FakeResponse { body: "\{\"challenge\":\"c{serial}\"}" }
   }
 
-  edit handshake = @handshakes.get(balance) else panic("pairing didn't begin at the first step")
+  key = @handshake_key(balance, request.text_at("challenge"))
+  edit handshake = @handshakes.get(key) else panic("pairing didn't begin at the first step")
   expect handshake == Handshake { challenge: request.text_at("challenge"), next: route }
   match route {
     "confirmation" => {
@@ -113,6 +119,11 @@ fn FakeLab.serve(edit self, balance: Str, route: Str, request: PeerRequest) -> F
       FakeResponse { body: "\{\"token\":\"{token}\",\"lifetime_seconds\":{seconds}}" }
     }
   }
+}
+
+// A new challenge ends the balance's last handshake, unless a request of that one may still arrive.
+fn FakeLab.handshake_key(self, balance: Str, challenge: Str) -> Text {
+  if @has_stragglers { "{balance} {challenge}" } else { copy balance }
 }
 
 fn weighing_of(grams: Str, stable: Bool = true) -> FakeResponse {

@@ -2,8 +2,8 @@
 import time
 import unix
 import server/scenarios {
-  CommandResult, HostProcess, Peers, becomes_true, peer_address, run_command, start_command,
-  write_file,
+  CommandResult, HostProcess, Peers, becomes_true, main_host, peer_address, run_command,
+  start_command, write_file,
 }
 import ./fake_lab { FakeLab, Quirk, steps_of, wobble }
 
@@ -516,5 +516,96 @@ test "once the header or a record can't be written, nothing more is sent, and it
     process.type_text("A\tS-1\nB\tS-2\n")
     expect process.wait_for_exit(1m) == 3
     expect Peers.heard == if has_header { steps_of("A") + ["A weighing"] } else { [] }
+  })
+}
+
+test "Ctrl-C while a weight is settling gives that request its record, and later lines none" {
+  Peers.grams["A"] = "12.3450"
+  Peers.quirks["B weighing"] = List.filled(99, wobble)
+  with_tool(() => {
+    process = start_command("--samples -")
+    process.type_text("A\tS-1\nB\tS-2\nC\tS-3\n")
+    expect without_times(interrupt(process, :ctrl_c, () => times_heard("B weighing") == 2))
+      == "{header}TIME,A,S-1,12.3450,paired\n,B,S-2,,FAILED: the run was interrupted\n"
+    expect not Peers.heard.has("C challenge")
+  })
+}
+
+test "a signal while a line is awaited prints nothing more" {
+  unfinished = each("", "B\tS-2", "B")
+  with_tool(() => {
+    process = start_command("--samples -")
+    process.type_text("A\tS-1\n{unfinished}")
+    printed = interrupt(process, each(Stop.all), () => process.stdout().count("\n") == 2)
+    expect without_times(printed) == "{header}TIME,A,S-1,1.50,paired\n"
+  })
+}
+
+test "whichever call to the gateway is interrupted, each request that began has one record" {
+  // Each request's record, and how many replies it takes to get that far.
+  records: [(Str, Int)] = [
+    ("TIME,A,S-1,1.50,paired\n", 6),
+    (",,,,FAILED: line 2 isn't a request\n", 6),
+    (",B,S-3,,FAILED to pair at the code step: the code was rejected\n", 9),
+    ("TIME,A,S-4,1.50,paired\n", 16),
+  ]
+  Peers.quirks["A weighing"] = [wobble, :prompt, wobble, :status(401)]
+  Peers.quirks["B code"] = [:status(403)]
+  (replies, stop) = (each(0..16), each(Stop.all))
+  Peers.max_replies = replies
+
+  var expected = copy header
+  for (record, needed) in records {
+    if needed <= replies { expected.add(record) }
+  }
+
+  under_way = if replies < 6 { "A,S-1" } else if replies < 9 { "B,S-3" } else { "A,S-4" }
+  with_tool(() => {
+    process = start_command("--samples -")
+    process.type_text("A\tS-1\nbad\nB\tS-3\nA\tS-4\nbad\nC\tS-6\n")
+    expect without_times(interrupt(process, stop, () => Peers.heard.size > replies))
+      == "{expected},{under_way},,FAILED: the run was interrupted\n"
+  })
+}
+
+test "whatever fails, the records are in order, each with its own stable weight or with none" {
+  Peers.has_stragglers = true
+  for balance in ["1", "2"] {
+    Peers.grams[balance] = "{balance}.00"
+    Peers.quirks["{balance} weighing"] = [wobble]
+  }
+
+  with_tool(() => {
+    write_file("requests", "1\tS-0\n2\tS-1\n1\tS-2\n")
+    run = simulate(() => run_command("--samples requests"))
+    expect not (run.stdout + run.stderr).contains("s3cret")
+
+    lines = without_times(run.stdout)
+    records = lines.trim_prefix(header).lines()
+    for at, record in records {
+      balance = at % 2 + 1
+      expect record.starts_with("TIME,{balance},S-{at},{balance}.00,")
+        or (record.starts_with(",{balance},S-{at},,") and record.contains("FAILED"))
+    }
+
+    match run.exit_code {
+      0 | 1 => expect records.size == 3 and (run.exit_code == 1) == run.stdout.contains("FAILED")
+      2 => expect run.stderr.contains(`pair-balances: "requests": `)
+      3 => expect run.stderr.contains("a record was lost")
+      else => expect run.exit_code is 137 | 143  // The simulation sent SIGKILL or SIGTERM.
+    }
+  })
+}
+
+test "a LIST that can't be read any further keeps its records, and exits with 2" {
+  Peers.quirks["A weighing"] = [:late(5s)]
+  with_tool(() => {
+    write_file("requests", "A\tS-1\n{"#\n".repeat(100_000)}B\tS-2\n")
+    process = start_command("--samples requests")
+    expect becomes_true(1s, () => Peers.heard.has("A weighing"))
+    main_host().edit_disk(disk => disk.files["requests"].clear())
+    expect process.wait_for_exit(1m) == 2
+    expect without_times(process.stdout()) == "{header}TIME,A,S-1,1.50,paired\n"
+    expect process.stderr().contains(`pair-balances: "requests": `)
   })
 }
