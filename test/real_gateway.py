@@ -1,10 +1,12 @@
 #!/usr/bin/env python3
 # Runs the built program against a gateway on a real socket, with real deadlines and a large lab.
+import calendar
 import collections
 import contextlib
 import http.server
 import json
 import os
+import pty
 import select
 import signal
 import subprocess
@@ -113,6 +115,36 @@ def check_interrupted(process, stop, others=()):
     assert heard == {"B-1": STEPS + ["weighing"], "stuck": STEPS[:3]}, heard
 
 
+# Returns once the header has come, which is before any input is sent.
+def start_samples(*arguments, stdin=subprocess.PIPE):
+    heard.clear()
+    process = subprocess.Popen(
+        [os.environ["PROGRAM"], "--samples", *arguments],
+        env={**os.environ, "GATEWAY_URL": f"http://127.0.0.1:{server.server_port}", "TZ": "EST5"},
+        stdin=stdin,
+        stdout=subprocess.PIPE,
+        stderr=subprocess.DEVNULL,
+        text=True,
+    )
+    assert next_record(process) == "time,balance,sample,grams,result\n"
+    return process
+
+
+def next_record(process):
+    assert select.select([process.stdout], [], [], 60)[0]
+    return process.stdout.readline()
+
+
+def ask(process, line):
+    print(line, file=process.stdin, flush=True)
+    return next_record(process)
+
+
+def check_stops_at_once(process, stop):
+    process.send_signal(stop)
+    assert process.wait(2) == -stop and process.stdout.read() == ""
+
+
 # A child would inherit an ignored SIGINT, as it is in a shell's background job.
 signal.signal(signal.SIGINT, signal.default_int_handler)
 
@@ -178,6 +210,39 @@ process = start_until_stuck(["B-1", "stuck"])
 process.stdout.close()
 process.send_signal(signal.SIGINT)
 assert process.wait(60) == -signal.SIGINT
+
+# Samples are answered as they arrive, on the real clock.
+process = start_samples("--settle-deadline", "1400ms", "-")
+start = int(time.time())
+arrived, rest = ask(process, "B-1\tS-1").split(",", 1)
+assert start <= calendar.timegm(time.strptime(arrived, "%Y-%m-%dT%H:%M:%SZ")) <= time.time()
+assert rest == "B-1,S-1,12.3450,paired\n", rest
+record = ask(process, "waiting\tS-2")
+assert record == ",waiting,S-2,,FAILED to weigh (paired): the weight didn't settle\n", record
+
+# A long line isn't cut, and a long run goes on answering, with more balances than the cache holds.
+label = "x" * 10_000_000
+assert ask(process, f"B-1\t{label}").endswith(f"Z,B-1,{label},12.3450,token reused\n")
+for n in range(1000):
+    assert ask(process, f"C-{n}\tS").endswith(f"Z,C-{n},S,12.3450,paired\n")
+    assert ask(process, f"C-{n}") == f",,,,FAILED: line {5 + 2 * n} isn't a request\n"
+check_stops_at_once(process, signal.SIGTERM)
+
+# A keyboard or a scanner is a terminal, which may be standard input or named as LIST.
+keyboard, terminal = pty.openpty()
+for source in ["-", os.ttyname(terminal)]:
+    process = start_samples(source, stdin=terminal)
+    os.write(keyboard, b"B-1\tS-1\r")
+    assert next_record(process).endswith("Z,B-1,S-1,12.3450,paired\n")
+    check_stops_at_once(process, signal.SIGINT)
+
+# A named pipe needn't have its writer yet.
+os.mkfifo("requests")
+process = start_samples("requests")
+with open("requests", "w") as pipe:
+    print("B-1\tS-1", file=pipe, flush=True)
+    assert next_record(process).endswith("Z,B-1,S-1,12.3450,paired\n")
+assert process.wait(60) == 0
 
 server.shutdown()
 server.server_close()
