@@ -1,6 +1,7 @@
 // Answers requests for samples, one at a time, and prints the record of each.
 import io
 import tasks
+import web
 import ./interruption { is_interrupted, was_interrupted }
 import ./pairing { Session, was_paired }
 import ./records
@@ -26,6 +27,14 @@ pub fn answer_all(
 
   claim if succeeds {
     last next_request returned none and print.calls.size == next_request.calls.size
+  }
+
+  claim after next_request returned some(_) { print called }
+  claim never uses Stdout except [print, web.Http]
+
+  // A record's outcome is from a weighing that began after its request was read.
+  claim before print {
+    after next_request returned some(:sample(_)) { rounds.weigh_sample called }
   }
 
   // A balance is only weighed for the request that was just read, and not once a record is lost.
@@ -67,6 +76,13 @@ pub fn answer_all(
 
 // Returns none at the end of the input, or once the run is interrupted.
 fn next_request(edit requests: Requests) -> Request? {
+  // Only an interruption leaves a request that was read unanswered, and none starts after it.
+  claim Requests.next.calls.size == 1
+  claim after Requests.next returned _ { is_interrupted called }
+  claim if succeeds {
+    if was_interrupted() { result is none } else { last Requests.next returned result }
+  }
+
   request = requests.next() catch cause {
     if is_interrupted() { return none }
     fail InputLost { cause }
@@ -76,7 +92,11 @@ fn next_request(edit requests: Requests) -> Request? {
 }
 
 // An interruption doesn't cut a record off.
-fn print(text: Str) { tasks.uncanceled(forever, () => io.write_stdout(text)) }
+fn print(text: Str) {
+  claim if succeeds { io.printed() == text.bytes }
+
+  tasks.uncanceled(forever, () => io.write_stdout(text))
+}
 
 spec fn is_record_of_latest(text: Str) -> Bool {
   last next_request returned some(request) and match request {
