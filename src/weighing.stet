@@ -1,6 +1,7 @@
 // Weighing with a session. This is the only place that sends a token.
 import tasks
 import ./gateway { Gateway, Problem, Weighing }
+import ./interruption { notice_signals }
 import ./pairing { Session }
 import ./timing { due_in, time_until }
 
@@ -89,6 +90,7 @@ pub fn settle(
 
     // An interruption ends this wait, and then the next ask fails without sending anything.
     _ = tasks.sleep(min(settle_interval, time_until(end)))
+    notice_signals()
     if time_until(end) <= 0s {
       fail if session.usable_until <= end { NotWeighed.token_ran_out } else { NotWeighed.unsettled }
     }

@@ -56,6 +56,9 @@ class Gateway(http.server.BaseHTTPRequestHandler):
         heard[balance].append(route)
         if balance == "dropped":
             self.close_connection = True
+        elif balance == "silent":
+            with contextlib.suppress(ConnectionResetError):
+                self.rfile.read()
         elif self.headers["Authorization"] == f"Bearer s3cret-{balance}":
             self.reply(200, {"grams": "12.3450", "stable": balance != "waiting"})
         else:
@@ -235,6 +238,26 @@ for source in ["-", os.ttyname(terminal)]:
     os.write(keyboard, b"B-1\tS-1\r")
     assert next_record(process).endswith("Z,B-1,S-1,12.3450,paired\n")
     check_stops_at_once(process, signal.SIGINT)
+
+# Ctrl-Z and then `kill %1`, with a timer that fired meanwhile, starts no further ask or request.
+for balance in ["waiting", "silent"]:
+    process = start_samples("--weighing-deadline", "2s", "-")
+    print(f"{balance}\tS-1\nB-1\tS-2", file=process.stdin, flush=True)
+    give_up = time.time() + 60
+    while "weighing" not in heard[balance]:
+        assert time.time() < give_up
+        time.sleep(0.01)
+    time.sleep(0.1)
+    process.send_signal(signal.SIGSTOP)
+    time.sleep(2.5)
+    asked = list(heard[balance])
+    process.send_signal(signal.SIGTERM)
+    process.send_signal(signal.SIGCONT)
+    assert process.wait(60) == -signal.SIGTERM
+    [record] = process.stdout.readlines()
+    assert record.startswith(f",{balance},S-1,,FAILED"), record
+    time.sleep(0.2)
+    assert heard == {balance: asked}, heard
 
 # A named pipe needn't have its writer yet.
 os.mkfifo("requests")
