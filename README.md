@@ -1,6 +1,7 @@
 # pair-balances
 Pairs a lab's balances through their gateway, fetches a weighing from each, and prints which paired,
 which failed, and why. Tokens are kept in memory, and reused in later rounds until they near expiry.
+With `--samples`, it weighs samples on request instead, and prints a record of each.
 
 ## Running it
 Build it with `stet release -o out/pair-balances`, and keep the files in out/ together.
@@ -32,6 +33,32 @@ the round under way within two seconds, as long as its output is being read. Eac
 weight or the reason that it has, and the rest read `FAILED: the run was interrupted`. Between rounds,
 or while the list is being read, it prints nothing more. Either way it ends by that signal.
 
+## Weighing samples
+    out/pair-balances --samples - | tee records.csv
+
+Type or scan a balance's name, a tab and the sample's label, which is any text without a control
+character. Blanks around each part, blank lines and comments are ignored. Requests are answered one
+at a time, in order, and tokens are kept between them. The output is CSV, with a record for each:
+
+    time,balance,sample,grams,result
+    2027-01-07T09:30:05Z,B-1,S-1,12.3450,paired
+    2027-01-07T09:31:40Z,B-1,"Salt, ""dry""",-0.5000,token reused
+    ,B-1,S-3,,FAILED to weigh (token reused): the weight didn't settle
+    ,,,,FAILED: line 4 isn't a request
+
+Only a stable weight is recorded, with the time in UTC when it arrived. After an unstable one, the
+balance is asked again in 500ms, until `--settle-deadline` (10s) has passed since the first ask. An
+ask that's under way by then still counts. If a cached token is refused or reaches its margin, the
+balance is paired again, and settling starts afresh. Any other failure ends just that request.
+
+At the end of the input, the exit code is 1 if any request failed, and otherwise 0. It's 2 for
+`--rounds` above 1, a LIST that can't be opened or read, or a bad GATEWAY_URL. If a record can't be
+written, nothing more is sent, and it's 3. `--pause` has no effect.
+
+At Ctrl-C or SIGTERM, the request under way gets its record, which reads `FAILED: the run was
+interrupted` unless it has a weight or a reason already. Later lines get none, and the program ends
+by that signal.
+
 ## The gateway's API
 Each path begins with `/balances/NAME`. GATEWAY_URL has to be https, unless it's on this machine.
 
@@ -52,7 +79,7 @@ Only that one token is looked for, so another balance's, or an earlier one, woul
 ## What's proved and what's tested
 The proofs stop at the HTTP client. They cover what it's asked to send, and what's done with its
 answers. The deadlines, the margin, the attempts and the cache's size in them are proved to be those
-of the options.
+of the options. Items 1 to 5 cover samples as well as rounds.
 
 Proved, in the order of the rules in NOTES.md:
 1. A request with a token, cached or new, only starts if the clock shows time left before the token's
@@ -87,6 +114,18 @@ Proved, in the order of the rules in NOTES.md:
    no request or round starts, and a request that's cut short fails as interrupted. That a signal is
    noticed, and in time, that it doesn't cut off the writing, and that the program ends by it, is
    only tested.
+8. With `--samples`, each request that's taken gets one record, which is written before the next is
+   taken, and none is weighed once a record has been lost. The record has the request's own balance
+   and label. A weight in it is a stable one, which that balance gave after the request was read, and
+   no stable weight that was fetched is left out. Without one, it has no time or grams, and says
+   FAILED. Once the program has noticed an interruption, it takes no further request. Turning lines
+   into requests, the time in a record, and writing its fields as CSV are only tested.
+
+For settling, it's proved that a token is only sent again for the same sample after an unstable
+weight, and while the clock shows time left before the settle deadline. A request only fails for not
+settling once that deadline has passed, and a round never settles. The 500ms between asks, and
+pairing again when a cached token is spent, are only tested. Memory was measured by hand, and stayed
+under 4 MB over 60,000 samples, 30,000 different balances and 3 million bad requests.
 
 It's also proved that each attempt draws 16 random bytes for its code. That those are what's sent,
 and that they differ from run to run, is only tested.
