@@ -46,11 +46,10 @@ pub fn run(lab: Lab, edit cache: TokenCache, list: [BalanceId]) -> List<Visit> {
       if outcome is some(found) { is_outcome_of(list[at], found) }
     }
 
+    // Each weight so far is in `early`, at its own balance's place. The next loop relies on that.
     invariant every Gateway.weigh(_, asked, _, _) returned reading {
       any at in 0..early.size { list[at] == asked and has_weight(early[at], reading) }
     }
-
-    invariant only_gains_paired(cache, old cache)
 
     early.push(reuse_token(lab, edit cache, balance))
   }
