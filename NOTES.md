@@ -1,10 +1,11 @@
 # Notes
 
 ## Open questions
-- **What if LIST can't be read partway through a `--samples` run?** The ticket only covers one that
-  can't be opened. Here the records so far stand, standard error says why, and the exit code is 2.
-- **Will the records be opened in a spreadsheet?** A label is written as it was given, as the ticket
-  asks, so a spreadsheet would run one that begins with `=` as a formula.
+- **Should a busy wait count against a pairing step's deadline?** The ticket only gives a weighing
+  its deadline again, so here it counts, and rule 2 holds. A wait that outlasts the deadline is
+  served in full, and then pairing starts again, which uses an attempt and begins new counts of
+  retries. So by default, a wait of 5s or more at the challenge or token step costs an attempt, and
+  at the token step another confirmation too.
 
 ## Rules that must always hold
 1. A token is never sent after its expiry less the safety margin, on the client's monotonic clock.
@@ -17,26 +18,32 @@
 8. With `--samples`, every request that's started gets exactly one record, in order, even if the run
    is interrupted. A weight in it is a stable one, which that request's own balance gave after the
    request was read. This takes the place of rules 6 and 7, and rules 1 to 5 hold as they are.
+9. A request that got a busy reply is never sent again before its wait is over, nor more often than
+   `--busy-retries` allows.
 
 ## Other rules
 - Balances are visited one at a time. Those with a live token go first, but the report keeps the
   list's order, and is printed at the end of each round.
-- Only a missed deadline restarts pairing. Any other failure, such as a rejected code, a 500 or a
-  lost connection, fails that balance until it next comes up on the list or in a round. A request is
-  never repeated for a lost connection, even if that was one that had been kept alive.
+- Only a missed deadline restarts pairing. Any other failure, such as a rejected code, a 500, a busy
+  reply with no retries left or a lost connection, fails that balance until it next comes up on the
+  list or in a round. A request is never repeated for a lost connection, even if that was one that
+  had been kept alive.
 - Each weighing has a connection of its own, so that nothing left on an earlier one can pass for its
   reply. The steps of pairing share a kept-alive connection.
-- A reply that's read after its deadline is a missed deadline, whatever it says.
-- An error's status counts even if its body is cut off or too large.
+- A reply that's read after its deadline is a missed deadline, whatever it says, even if it's busy.
+- An error's status and `Retry-After` count even if its body is cut off or too large.
+- A busy reply that fails its request starts no wait, so the next request is sent at once.
 - A request whose reply is still arriving at Ctrl-C or SIGTERM is interrupted, whatever its status.
 - An interrupted run waits 10s for output that nobody is reading, and then loses what's unwritten. A
   full standard error can delay the output by about 7s of those, and let one more request out.
 - A second Ctrl-C, 200ms or more after the first, ends the program without waiting for its report to
   be read. Any other signal, such as SIGHUP, ends it with no report.
 - The client's code is 32 random hex digits, and is new for each attempt.
-- A token's lifetime counts from when it was asked for, and not from when it arrived.
+- A token's lifetime counts from when it was first asked for, ahead of any busy wait, and not from
+  when it arrived.
 - `--margin 0s` is allowed, though a token that's sent in time may then arrive after its expiry.
-- A weighing is given up when its token reaches the margin, even if its own deadline is later.
+- A weighing is given up when its token reaches the margin, even if its own deadline is later. If
+  that happens during a busy wait, the wait is served in full, and the token isn't sent again.
 - If a cached token is refused or runs out during a weighing, the balance is paired again in the same
   round. If that happens to a new token, the balance fails. Other failures keep the token.
 - A cache that's full of live tokens drops the one that was used longest ago. A token that has run
@@ -57,7 +64,8 @@ With `--samples`:
 - A request that's typed ahead is weighed when its turn comes.
 - An unstable weight is never recorded. If the next ask would be too late, the request still lasts
   until its settle deadline.
-- If a token reaches its margin and settling runs out of time between two asks, the earlier of the
-  two decides what happens. An ask that's under way at the settle deadline counts even if its token
-  is refused or runs out, so a cached token is then still replaced.
+- If a token reaches its margin and settling runs out of time after an unstable weight, the earlier
+  of the two decides what happens. After a busy reply, the settle deadline does. An ask that's under
+  way at the settle deadline counts even if its token is refused or runs out, so a cached token is
+  then still replaced.
 - A bad request counts as a failed one for the exit code.

@@ -46,6 +46,9 @@ at a time, in order, and tokens are kept between them. The output is CSV, with a
     ,B-1,S-3,,FAILED to weigh (token reused): the weight didn't settle
     ,,,,FAILED: line 4 isn't a request
 
+**Labels are written as given, so a spreadsheet may take one for a formula,** and run it, if it
+begins with `=`, `+`, `-` or `@`. Import the `sample` column as text.
+
 Only a stable weight is recorded, with the time in UTC when it arrived. After an unstable one, the
 balance is asked again in 500ms, until `--settle-deadline` (10s) has passed since the first ask. An
 ask that's under way by then still counts. If a cached token is refused or reaches its margin, the
