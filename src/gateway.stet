@@ -4,6 +4,7 @@ import json { Json }
 import tasks
 import web
 import ./balances { BalanceId }
+import ./busy { Busy }
 import ./interruption { is_interrupted, was_interrupted }
 import ./timing { time_until }
 import ./token { Token }
@@ -20,6 +21,7 @@ pub type Problem =
   | unknown_balance
   | refused
   | bad_status(u16)
+  | busy(Busy)
   | bad_reply
   | not_reached(LogLine)
   | connection_lost
@@ -268,7 +270,11 @@ fn send(
       and last time_until(due) returned left
       and left >= 0s
       and not was_interrupted() {
-    fails problem_of(status)
+    if answer is :response(response) and Busy.of(response) is some(reply) {
+      fails Problem.busy(reply)
+    } else {
+      fails problem_of(status)
+    }
   }
 
   if is_interrupted() { fail Problem.interrupted }
@@ -282,6 +288,7 @@ fn send(
   // An interruption can look like any other failure, but it doesn't undo a reply that came in time.
   if is_interrupted() and (is_late or reply is not :response(_)) { fail Problem.interrupted }
   if is_late { fail Problem.too_slow }
+  if reply is :response(response) and Busy.of(response) is some(found) { fail Problem.busy(found) }
   if reply.status() is some(status) and status != 200 and not (may_be_pending and status == 202) {
     fail problem_of(status)
   }

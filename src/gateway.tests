@@ -155,6 +155,39 @@ test "an error's status counts even if its body is cut off, malformed or too lar
   _ = talk([reply], gateway => expect gateway.request_challenge("B-1", due_in(1s)) fails problem)
 }
 
+fn error_with(status: u16, headers: [u8]) -> List<Step> {
+  reply = concat(["HTTP/1.1 {status} Error\r\n", headers, "\r\ncontent-length: 0\r\n\r\n"])
+  [Step { after_ms: 10, action: :send(reply) }]
+}
+
+test "a 429 or a 503 is busy if it asks for 0 to 60 seconds" {
+  status: u16 = each(429, 503)
+  (header, wait) = each(
+    ("Retry-After: 0", 0s),
+    ("retry-after:2", 2s),
+    ("RETRY-AFTER: \t60 ", 60s),
+    ("Retry-After: 00000000000000000000007", 7s),
+  )
+  expect_problem(error_with(status, header), :busy(Busy { status, wait }))
+}
+
+test "no other Retry-After makes a reply busy" {
+  value = each("", "61", "-0", "+1", "1.0", "1s", "1 1", "1, 1", "0x1", "١", "18446744073709551617")
+  expect_problem(error_with(503, "Retry-After: {value}"), :bad_status(503))
+}
+
+test "a reply with a date, two Retry-Afters or another status isn't busy" {
+  expect_problem(error_with(503, "Retry-After: Thu, 07 Jan 2027 10:00:01 GMT"), :bad_status(503))
+  expect_problem(error_with(429, "X-Retry-After: 1"), :bad_status(429))
+  for second in [[u8('1')], [u8('2')], [u8(' ')], [u8(0xff)]] {
+    headers = concat(["Retry-After: 1\r\nretry-after: ", second])
+    expect_problem(error_with(429, headers), :bad_status(429))
+  }
+
+  expect_problem(error_with(500, "Retry-After: 1"), :bad_status(500))
+  expect_problem(error_with(504, "Retry-After: 1"), :too_slow)
+}
+
 test "a reply that is late, or that stalls halfway, is too slow" {
   expect_problem(response_steps(1001, 200, `{"grams":"1","stable":true}`), :too_slow)
   expect_problem([test_peers.send(10, "HTTP/1.1 200 OK\r\n")], :too_slow)

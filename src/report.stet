@@ -1,4 +1,5 @@
 // What the technician reads after a round.
+import ./busy { Busy }
 import ./gateway { Problem, Weighing }
 import ./pairing { NotPaired }
 import ./rounds { Access, Outcome, Visit }
@@ -74,7 +75,7 @@ fn problem_text(problem: Problem) -> Text {
     :too_slow => "the deadline was missed"
     :unknown_balance => "the gateway doesn't know this balance"
     :refused => "the gateway refused"
-    :bad_status(status) => "the gateway responded with status {status}"
+    :bad_status(status) | :busy(Busy { status, .. }) => "the gateway responded with status {status}"
     :bad_reply => "the gateway's reply couldn't be read"
     :not_reached(reason) => "the gateway couldn't be reached: {reason}"
     :connection_lost => "the connection to the gateway was lost"

@@ -22,3 +22,8 @@ test "each balance has its own line, and the totals count them all" {
 
     """
 }
+
+test "a busy reply has the reason for its status" {
+  expect describe(:not_weighed(:paired, :failed(:busy(Busy { status: 429, wait: 2s }))))
+    == "FAILED to weigh (paired): the gateway responded with status 429"
+}
