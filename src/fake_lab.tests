@@ -15,11 +15,13 @@ pub const policy = Policy {
 // How the gateway treats one request. With `:late`, it does the work at once and delays its reply.
 // With `:garbled`, its reply lacks the last byte of the JSON. With `:served_as`, it does the work
 // and sends a good body under that status. With `:shows`, a weighing has these grams. With
-// `:unstable`, it has them and is still moving, and its reply has that delay.
+// `:unstable`, it has them and is still moving, and its reply has that delay. With `:busy`, it does
+// nothing, and sends that status and that many seconds as its Retry-After.
 pub type Quirk =
   | prompt
   | late(Duration)
   | status(Int)
+  | busy(Int, Int)
   | served_as(Int)
   | shows(Text)
   | unstable(Text, Duration)
@@ -29,6 +31,7 @@ pub type Quirk =
 pub const wobble: Quirk = :unstable("9.99", 0s)
 
 data Handshake { challenge: Text, next: Text }
+pub data Arrival { name: Text, body: Text, time: MonotonicTime }
 pub data Issued { balance: Text, expires: MonotonicTime }
 
 // `quirks` and `heard` name a request by its balance and its route, as in "B-1 code".
@@ -40,6 +43,7 @@ pub shared data FakeLab {
   next_token: Text? = none,           // if it isn't to be a made-up one
   quirks: Map<Text, List<Quirk>> = Map(),
   heard: List<Text> = [],
+  arrivals: List<Arrival> = [],  // one for each that's in `heard`
   max_replies: Int? = none,      // it says nothing once it has heard more requests than this
   has_stragglers: Bool = false,  // a request may be held up until a later pairing has begun
   handshakes: Map<Text, Handshake> = Map(),
@@ -52,6 +56,7 @@ pub FakeLab is Peers {
     [_, "balances", balance, route] = request.route else panic("there's no such route")
     name = "{balance} {route}"
     @heard.push(name)
+    @arrivals.push(Arrival { name, body: request.body, time: Clock.monotonic() })
     if route == "weighing" { @check_token(balance, request) }
     if @max_replies is some(most) and @heard.size > most {
       return FakeResponse { delay_ms: 1h.ms() }
@@ -64,6 +69,7 @@ pub FakeLab is Peers {
       :late(delay) => FakeResponse { ..@serve(balance, route, request), delay_ms: delay.ms() }
       // A careless gateway quotes the token in its errors.
       :status(status) => FakeResponse { status, body: request.header("authorization") else "" }
+      :busy(status, seconds) => FakeResponse { status, headers: [("retry-after", "{seconds}")] }
       :served_as(status) => FakeResponse { ..@serve(balance, route, request), status }
       :shows(grams) => weighing_of(grams)
       :unstable(grams, delay) => FakeResponse {
@@ -74,6 +80,14 @@ pub FakeLab is Peers {
       :garbled => FakeResponse { body: @serve(balance, route, request).body.trim_suffix("}") }
     }
   }
+}
+
+// The time between the first two requests with this name, which have to have the same body.
+pub fn FakeLab.time_to_repeat(self, name: Str) -> Duration {
+  [first, second, ..] =
+    @arrivals.filter(arrival => arrival.name == name) else panic("the request wasn't repeated")
+  expect first.body == second.body
+  second.time - first.time
 }
 
 fn FakeLab.check_token(self, balance: Str, request: PeerRequest) {
@@ -154,18 +168,20 @@ pub fn with_gateway<R: Owned>(
       if response.status == 0 { return [test_peers.Step { action: :close }] }
       reply_steps(response, keeps_alive)
     },
-    () => story(gateway.at("http://127.0.0.1:80")),
+    () => story(gateway.at("http://127.0.0.1:80", busy_retries: 3)),
   )
   take run.result else panic("the story didn't end")
 }
 
 fn reply_steps(response: FakeResponse, keeps_alive: Bool) -> List<test_peers.Step> {
-  if not keeps_alive {
+  if not keeps_alive and response.headers.is_empty() {
     return test_peers.response_steps(response.delay_ms, response.status, response.body)
   }
 
-  head = "HTTP/1.1 {response.status} Status\r\ncontent-length: {response.body.size}\r\n\r\n"
-  [test_peers.send(response.delay_ms, head + response.body)]
+  var head = "HTTP/1.1 {response.status} Status\r\ncontent-length: {response.body.size}\r\n"
+  for (name, value) in response.headers { head.add("{name}: {value}\r\n") }
+  if not keeps_alive { head.add("connection: close\r\n") }
+  [test_peers.send(response.delay_ms, "{head}\r\n{response.body}")]
 }
 
 fn parse_request(message: Str) -> PeerRequest {

@@ -1,17 +1,17 @@
 // The gateway's HTTP API, which README.md describes. Each call gives up once the time `due` has
-// passed or the run is interrupted, and sends nothing after that.
+// passed or the run is interrupted, and sends nothing after that. Only a busy wait outlasts `due`.
 import json { Json }
 import tasks
 import web
 import ./balances { BalanceId }
-import ./busy { Busy }
+import ./busy { Busy, Retries, wait_out }
 import ./interruption { is_interrupted, was_interrupted }
 import ./timing { time_until }
 import ./token { Token }
 
 const poll_interval = 500ms
 
-pub type Gateway { url: Url, api: web.Client }
+pub type Gateway { url: Url, api: web.Client, pub readonly busy_retries: Retries }
   // A request's time limit doesn't cover the wait for its turn under a rate limit.
   claim @api.max_rate is none
 
@@ -30,16 +30,16 @@ pub type Problem =
 pub data Unencrypted {}
 
 // Fails if tokens can't safely be sent to this URL, so that nobody confirms a pairing in vain.
-pub fn at(url: Url) -> Gateway {
+pub fn at(url: Url, busy_retries: Retries) -> Gateway {
   sample = Token.seal("sample") else panic("a plain word is a valid token")
   site = web.site(url)
   _ = sample.as_bearer(url) catch _ { fail Unencrypted {} }
-  Gateway { url, api: web.Client { site } }
+  Gateway { url, api: web.Client { site }, busy_retries }
 }
 
 // ## The steps of pairing
 // Each step only asks its own route for its own balance, gives every request the step's own `due`,
-// and passes on any problem that `send` reports, such as a late reply. It only succeeds on a 200.
+// and passes on any problem that `post` reports, such as a late reply. It only succeeds on a 200.
 
 pub type Challenge = distinct Text
 pub type Code = distinct Text
@@ -53,8 +53,8 @@ type Seconds = Int where it >= 0
 
 pub fn Gateway.request_challenge(self, balance: BalanceId, due: MonotonicTime) -> Challenge {
   claim before send(_, path, _, given) { path == path_to(balance, :challenge) and given == due }
-  claim send.calls.size <= 1
-  claim every send failed problem { fails problem }
+  claim Gateway.post.calls.size <= 1
+  claim every Gateway.post failed problem { fails problem }
   claim if succeeds {
     last send returned response
       and response.status == 200
@@ -62,7 +62,7 @@ pub fn Gateway.request_challenge(self, balance: BalanceId, due: MonotonicTime) -
       and Text(result) == reply.challenge
   }
 
-  response = @post(path_to(balance, :challenge), StepRequest {}, due)
+  response = @post(balance, :challenge, StepRequest {}, due)
   Challenge(decode<ChallengeReply>(response).challenge)
 }
 
@@ -75,11 +75,11 @@ pub fn Gateway.await_confirmation(
 ) {
   claim before send(_, path, _, given) { path == path_to(balance, :confirmation) and given == due }
 
-  claim every send failed problem { fails problem }
+  claim every Gateway.post failed problem { fails problem }
   claim if succeeds { last send returned response and response.status == 200 }
 
   request = StepRequest { challenge: Text(challenge) }
-  while @post(path_to(balance, :confirmation), request, due, may_be_pending: true).status == 202 {
+  while @post(balance, :confirmation, request, due, may_be_pending: true).status == 202 {
     _ = tasks.sleep(min(poll_interval, time_until(due)))
   }
 }
@@ -93,8 +93,8 @@ pub fn Gateway.exchange_code(
   due: MonotonicTime,
 ) -> Code {
   claim before send(_, path, _, given) { path == path_to(balance, :code) and given == due }
-  claim send.calls.size <= 1
-  claim every send failed problem { fails problem }
+  claim Gateway.post.calls.size <= 1
+  claim every Gateway.post failed problem { fails problem }
   claim if succeeds {
     last send returned response
       and response.status == 200
@@ -103,7 +103,7 @@ pub fn Gateway.exchange_code(
   }
 
   request = StepRequest { challenge: Text(challenge), code: Text(ours) }
-  Code(decode<CodeReply>(@post(path_to(balance, :code), request, due)).code)
+  Code(decode<CodeReply>(@post(balance, :code, request, due)).code)
 }
 
 pub fn Gateway.request_token(
@@ -114,8 +114,8 @@ pub fn Gateway.request_token(
   due: MonotonicTime,
 ) -> Grant {
   claim before send(_, path, _, given) { path == path_to(balance, :token) and given == due }
-  claim send.calls.size <= 1
-  claim every send failed problem { fails problem }
+  claim Gateway.post.calls.size <= 1
+  claim every Gateway.post failed problem { fails problem }
   claim if succeeds {
     last send returned response
       and response.status == 200
@@ -126,13 +126,14 @@ pub fn Gateway.request_token(
       and result.lifetime == 1s * reply.lifetime_seconds
   }
 
-  // The reply holds the token in the clear, so nothing is printed here, and no problem quotes it.
-  claim never uses Log except [web.Http]
+  // The reply holds the token in the clear, so only a busy wait is logged, and no problem quotes
+  // it.
+  claim never uses Log except [web.Http, wait_out]
   claim never uses Stdout except [web.Http]
-  claim if fails Problem(problem) { problem is :bad_reply or send failed problem }
+  claim if fails Problem(problem) { problem is :bad_reply | :interrupted or send failed problem }
 
   request = StepRequest { challenge: Text(challenge), code: Text(theirs) }
-  reply = decode<TokenReply>(@post(path_to(balance, :token), request, due))
+  reply = decode<TokenReply>(@post(balance, :token, request, due))
   token = Token.seal(reply.token) else fail Problem.bad_reply
   Grant { token, lifetime: Duration.from_seconds(reply.lifetime_seconds) }
 }
@@ -202,15 +203,26 @@ type Route = challenge | confirmation | code | token | weighing
 
 fn path_to(balance: BalanceId, route: Route) -> Url { "/balances/{balance}/{route.name}" }
 
+// Sends a request for a step of pairing, and again after each busy reply while retries are left.
 fn Gateway.post(
   self,
-  path: Url,
+  balance: BalanceId,
+  route: Route,
   request: StepRequest,
   due: MonotonicTime,
   may_be_pending: Bool = false,
 ) -> web.Response {
-  body = json.encode(request)
-  send(@api, path, web.Request { method: "POST", body: :json(body) }, due, may_be_pending)
+  (path, body) = (path_to(balance, route), json.encode(request))
+  call = web.Request { method: "POST", body: :json(body) }
+  for _ in 0..@busy_retries {
+    return send(@api, path, call, due, may_be_pending) catch :busy(reply) {
+      // The wait isn't cut short at `due`, or the next attempt would come back too soon.
+      if not wait_out(balance, reply) { fail Problem.interrupted }
+      continue
+    }
+  }
+
+  send(@api, path, call, due, may_be_pending)
 }
 
 // Any status but 200 is an error, apart from a 202 to a request that `may_be_pending`.

@@ -9,7 +9,7 @@ with fake_net, Http = client.new_pool(quiet: true)
 
 // Answers each request with the next of `replies`, and returns the requests.
 fn talk(replies: [List<Step>], calls: concurrent fn(Gateway)) -> List<Text> {
-  gateway = at("http://127.0.0.1:80")
+  gateway = at("http://127.0.0.1:80", busy_retries: 3)
   var requests = List<Text>()
   run = with_peers(
     1h,
@@ -333,8 +333,8 @@ test "an interruption is neither the error that had begun to arrive, nor a lost 
 }
 
 test "tokens don't cross a network unencrypted" {
-  expect at("http://gateway.example") fails Unencrypted {}
-  _ = at("https://gateway.example")
+  expect at("http://gateway.example", busy_retries: 3) fails Unencrypted {}
+  _ = at("https://gateway.example", busy_retries: 3)
 }
 
 // A provider that ignores a request's time limit.
@@ -353,7 +353,7 @@ TardyHttp is web.Http {
 
 test "a reply that comes after the deadline is late, even if the HTTP client lets it through" {
   sim.set_max_delay(0ms)  // The first reply comes exactly at the deadline.
-  gateway = at("http://127.0.0.1:80")
+  gateway = at("http://127.0.0.1:80", busy_retries: 3)
   with Http = TardyHttp { delay: 1s, status: 200 } {
     expect gateway.request_challenge("B-1", due_in(1s)) == Challenge("c1")
   }

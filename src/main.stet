@@ -11,6 +11,7 @@ import sockets
 import tasks
 import web
 import ./balances { BalanceId }
+import ./busy { Retries }
 import ./gateway { Gateway }
 import ./interruption { is_interrupted, was_interrupted }
 import ./pairing { Attempts, Deadlines, Policy, Session, was_paired }
@@ -92,6 +93,7 @@ data Options {
   rounds: Count = 1,                      // how many times to weigh the list
   pause: Span = 60s,                      // the wait between rounds
   attempts: Attempts = 3,                 // how many times a pairing may start
+  busy_retries: Retries = 3,              // how many times to resend a request to a busy gateway
   margin: Span = 10s,                     // stop using a token this long before it expires
   cache_size: Capacity = 256,             // the most tokens to keep
   challenge_deadline: Deadline = 5s,      // for the gateway to give a challenge
@@ -121,10 +123,10 @@ fn Options.policy(self) -> Policy {
 
 type CannotStart { reason: LogLine }
 
-fn configured_gateway() -> Gateway {
+fn configured_gateway(busy_retries: Retries) -> Gateway {
   setting = settings.url("GATEWAY_URL") catch e { fail CannotStart { reason: "{e}" } }
   url = setting else fail CannotStart { reason: "GATEWAY_URL isn't set" }
-  gateway.at(url) catch failure {
+  gateway.at(url, busy_retries) catch failure {
     reason: LogLine = match failure {
       gateway.Unencrypted(_) => "GATEWAY_URL has to be https, unless the gateway is on this machine"
       error.Error(e) => "can't use GATEWAY_URL: {e}"
@@ -225,7 +227,7 @@ fn main() -> u8 {
   options = cli.read<Options>("pair-balances") catch e { return cli.report(e) }
 
   // The list comes first, so that it can be checked without a gateway.
-  var (work, gateway) = (open_work(options), configured_gateway()) catch e {
+  var (work, gateway) = (open_work(options), configured_gateway(options.busy_retries)) catch e {
     return io.report(2, "pair-balances: {e.reason}")
   }
 

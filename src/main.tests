@@ -609,3 +609,46 @@ test "a LIST that can't be read any further keeps its records, and exits with 2"
     expect process.stderr().contains(`pair-balances: "requests": `)
   })
 }
+
+// ## A busy gateway
+
+test "--busy-retries is a whole number from 0 up" {
+  (arguments, input, message) = each(
+    ("--busy-retries 0 list.txt", "", "GATEWAY_URL isn't set"),
+    ("--busy-retries -1 list.txt", "", "--busy-retries must be at least 0"),
+    ("--busy-retries 2s -", "B-1\n", "--busy-retries has to be an integer"),
+    ("--samples --busy-retries 5 -", "B-1\tS-1\n", "GATEWAY_URL isn't set"),
+  )
+  with_tool(() => {
+    write_file("list.txt", "B-1\nB-2\n")
+    run = run_command("GATEWAY_URL= {arguments}", input: input)
+    expect run.exit_code == 2 and run.stdout == "" and run.stderr.contains(message)
+  })
+}
+
+test "a step is sent again as often as --busy-retries says, and each wait is announced" {
+  (option, retries) = each(("", 3), ("--busy-retries 0", 0), ("--busy-retries 5", 5))
+  Peers.quirks["B-1 challenge"] = List.filled(9, Quirk.busy(429, 0))
+  with_tool(() => {
+    expect run_command("one {option}") == CommandResult {
+      exit_code: 1,
+      stdout: """
+        B-1: FAILED to pair at the challenge step: the gateway responded with status 429
+        0 weighed (0 paired, 0 reused), 1 failed
+
+        """,
+      stderr: "B-1: the gateway is busy, so waiting 0s\n".repeat(retries),
+    }
+
+    expect Peers.heard.size == retries + 1
+  })
+}
+
+test "a signal ends the wait for a busy step" {
+  Peers.quirks["B-1 {each("challenge", "confirmation", "code", "token")}"] = [:busy(503, 60)]
+  with_tool(() => {
+    process = start_command("one")
+    expect interrupt(process, each(Stop.all), () => process.stderr().contains("waiting 60s\n"))
+      == "B-1: FAILED: the run was interrupted\n0 weighed (0 paired, 0 reused), 1 failed\n"
+  })
+}

@@ -1,6 +1,7 @@
 import client
 import fake_net
 import server/scenarios { Peers }
+import ./busy { Busy }
 import ./fake_lab { FakeLab, Quirk, policy, steps_of, with_gateway }
 
 with fake_net, Http = client.new_pool(quiet: true), Peers = FakeLab {}
@@ -81,4 +82,56 @@ test "each attempt has a new code, of 32 hex digits" {
 
   expect Peers.codes.size == 4 and Set.of(Peers.codes).size == 4
   expect Peers.codes.all(code => codec.from_hex(code)?.size == 16)
+}
+
+// ## A busy gateway
+
+test "a busy step is sent again after its wait, in the same attempt" {
+  (step, seconds) = (each(Step.all), each(0, 4))
+  Peers.quirks["B-1 {step}"] = [:busy(each(429, 503), seconds)]
+  with_gateway(gateway => _ = pair(gateway, "B-1", Policy { ..policy, max_attempts: 1 }))
+  expect Peers.heard == steps_of("B-1", Int(step) + 1) + steps_of("B-1")[Int(step)..]
+  expect 1s * seconds <= Peers.time_to_repeat("B-1 {step}") <= 1s * seconds + 10ms
+}
+
+test "a busy reply with no retries left fails at once, and pairing doesn't start again" {
+  step = each(Step.all)
+  Peers.quirks["B-1 {step}"] = List.filled(3, Quirk.busy(503, 0)) + [:busy(429, 60)]
+  expected = NotPaired { step, problem: :busy(Busy { status: 429, wait: 60s }) }
+  with_gateway(gateway => {
+    start = Clock.monotonic()
+    expect pair(gateway, "B-1", policy) fails expected
+    expect Clock.monotonic() - start < 1s
+  })
+
+  expect Peers.heard == steps_of("B-1", Int(step)) + List<Text>.filled(4, "B-1 {step}")
+}
+
+test "each step, and each poll for a confirmation, has its own count of retries" {
+  busy = List.filled(3, Quirk.busy(503, 1))
+  for step in Step.all { Peers.quirks["B-1 {step}"] = busy }
+  Peers.quirks["B-1 confirmation"] = busy + [:status(202)] + busy
+  with_gateway(gateway => _ = pair(gateway, "B-1", Policy { ..policy, max_attempts: 1 }))
+  expect Peers.heard.size == 20
+}
+
+test "a wait that outlasts its step's deadline is served in full, and then pairing starts again" {
+  step = each(Step.all)
+  Peers.quirks["B-1 {step}"] = [:busy(503, 60)]
+  with_gateway(gateway => _ = pair(gateway, "B-1", policy))
+  expect Peers.heard == steps_of("B-1", Int(step) + 1) + steps_of("B-1")
+  expect Peers.arrivals[Int(step) + 1].time - Peers.arrivals[Int(step)].time >= 60s
+}
+
+test "a step that's sent again only has what's left of its deadline" {
+  step = each(Step.all)
+  Peers.quirks["B-1 {step}"] = [:busy(503, 2), :late(deadline_of(step) - 1s)]
+  with_gateway(gateway => {
+    expect pair(gateway, "B-1", Policy { ..policy, max_attempts: 1 }) fails NotPaired {
+      problem: :too_slow,
+      ..,
+    }
+  })
+
+  expect Peers.heard == steps_of("B-1", Int(step) + 1) + ["B-1 {step}"]
 }
