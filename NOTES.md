@@ -45,7 +45,8 @@
 - A weighing is given up when its token reaches the margin, even if its own deadline is later. If
   that happens during a busy wait, the wait is served in full, and the token isn't sent again.
 - If a cached token is refused or runs out during a weighing, the balance is paired again in the same
-  round. If that happens to a new token, the balance fails. Other failures keep the token.
+  round, and its weighing has a new count of retries. If that happens to a new token, the balance
+  fails. Other failures keep the token.
 - A cache that's full of live tokens drops the one that was used longest ago. A token that has run
   out or been refused never costs a live one its place.
 - A balance that's listed twice is weighed twice.

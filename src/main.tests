@@ -652,3 +652,82 @@ test "a signal ends the wait for a busy step" {
       == "B-1: FAILED: the run was interrupted\n0 weighed (0 paired, 0 reused), 1 failed\n"
   })
 }
+
+test "a busy step and a busy weighing are sent again, without using an attempt" {
+  for balance in ["A", "B"] { Peers.grams[balance] = "12.3450" }
+  Peers.quirks["A code"] = [:busy(503, 1)]
+  Peers.quirks["B weighing"] = [:busy(429, 2)]
+  with_tool(() => {
+    expect run_command("--attempts 1 -", input: "A\nB\n") == CommandResult {
+      exit_code: 0,
+      stdout: "A: paired, 12.3450 g\nB: paired, 12.3450 g\n2 weighed (2 paired, 0 reused), 0 failed\n",
+      stderr: """
+        A: confirm the pairing on its display within 60s
+        A: the gateway is busy, so waiting 1s
+        B: confirm the pairing on its display within 60s
+        B: the gateway is busy, so waiting 2s
+
+        """,
+    }
+
+    expect times_heard("A challenge") == 1 and times_heard("B challenge") == 1
+    expect times_heard("A code") == 2 and Peers.time_to_repeat("A code") >= 1s
+    expect times_heard("B weighing") == 2 and Peers.time_to_repeat("B weighing") >= 2s
+  })
+}
+
+test "a reply that isn't busy, or has no retries left, fails with its status" {
+  Peers.quirks["A weighing"] = List.filled(9, Quirk.busy(503, 0))
+  Peers.quirks["B challenge"] = [:status(503)]
+  Peers.quirks["C challenge"] = [:busy(429, 61)]
+  Peers.quirks["D challenge"] = [:busy(500, 1)]
+  with_tool(() => {
+    run = run_command("--busy-retries 2 -", input: "A\nB\nC\nD\n")
+    expect run.exit_code == 1
+    expect run.stdout == """
+      A: FAILED to weigh (paired): the gateway responded with status 503
+      B: FAILED to pair at the challenge step: the gateway responded with status 503
+      C: FAILED to pair at the challenge step: the gateway responded with status 429
+      D: FAILED to pair at the challenge step: the gateway responded with status 500
+      0 weighed (0 paired, 0 reused), 4 failed
+
+      """
+    expect Peers.heard
+      == steps_of("A")
+        + List<Text>.filled(3, "A weighing")
+        + ["B challenge", "C challenge", "D challenge"]
+  })
+}
+
+test "a sample whose retry would be too late fails, and keeps its token" {
+  Peers.grams["A"] = "12.3450"
+  Peers.quirks["A weighing"] = List.filled(2, Quirk.busy(503, 1))
+  with_tool(() => {
+    run = run_command("--samples --settle-deadline 1500ms -", input: "A\tS-1\nA\tS-2\n")
+    expect run.exit_code == 1 and run.stderr.count("waiting") == 1
+    expect without_times(run.stdout) == """
+      time,balance,sample,grams,result
+      ,A,S-1,,FAILED to weigh (paired): the gateway responded with status 503
+      TIME,A,S-2,12.3450,token reused
+
+      """
+    expect times_heard("A challenge") == 1 and times_heard("A weighing") == 3
+  })
+}
+
+test "Ctrl-C ends the wait for a busy weighing, and keeps the weights so far" {
+  Peers.grams["A"] = "12.3450"
+  Peers.quirks["B weighing"] = [:busy(503, 30)]
+  with_tool(() => {
+    process = start_command("-", piped_input: "A\nB\n".bytes)
+    expect becomes_true(1m, () => Peers.heard.has("B weighing"))
+    expect process.wait_for_exit(1s) is none
+    expect interrupt(process, :ctrl_c, () => true) == """
+      A: paired, 12.3450 g
+      B: FAILED: the run was interrupted
+      1 weighed (1 paired, 0 reused), 1 failed
+
+      """
+    expect times_heard("B weighing") == 1
+  })
+}

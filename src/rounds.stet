@@ -162,7 +162,7 @@ fn pair_and_weigh(
 // Without a settle deadline, the first weight will do.
 fn fetch_weight(lab: Lab, session: Session, settle_deadline: Duration?) -> Weighing {
   match settle_deadline {
-    none => weighing.weigh(lab.gateway, session, lab.weighing_deadline)
+    none => weighing.ask(lab.gateway, session, lab.weighing_deadline)
     some(limit) => weighing.settle(lab.gateway, session, lab.weighing_deadline, limit)
   }
 }
@@ -173,7 +173,7 @@ fn is_token_spent(failure: NotWeighed) -> Bool { failure is :token_ran_out | :fa
 spec fn is_outcome_of(balance: BalanceId, outcome: Outcome) -> Bool {
   match outcome {
     :weighed(_, reading) => Gateway.weigh(_, balance, _, _) returned reading
-    :not_weighed(_, reason) => any weighing.weigh(_, session, _) failed failure {
+    :not_weighed(_, reason) => any weighing.ask(_, session, _, _) failed failure {
       session.balance == balance and failure == reason
     }
       or any weighing.settle(_, session, _, _) failed failure {

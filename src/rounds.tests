@@ -89,6 +89,13 @@ test "a token is kept when a weighing fails for another reason" {
   ]
 }
 
+test "a cached token that runs out during a busy wait is replaced once the wait is over" {
+  Peers.quirks["B-1 weighing"] = [:prompt, :busy(503, 30)]
+  expect last_round(["B-1"], [0s, 888s]) == [paired]
+  expect Peers.heard[5..] == ["B-1 weighing"] + steps_of("B-1") + ["B-1 weighing"]
+  expect Peers.arrivals[6].time - Peers.arrivals[5].time >= 30s
+}
+
 test "a token whose lifetime is within the margin is never sent" {
   Peers.lifetime_seconds = each(0, 10)
   expect last_round(["B-1"], [0s]) == [:not_weighed(:paired, :token_ran_out)]

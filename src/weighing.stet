@@ -1,5 +1,6 @@
 // Weighing with a session. This is the only place that sends a token.
 import tasks
+import ./busy { wait_out }
 import ./gateway { Gateway, Problem, Weighing }
 import ./interruption { notice_signals }
 import ./pairing { Session }
@@ -45,6 +46,34 @@ pub fn weigh(gateway: Gateway, session: Session, deadline: Duration) -> Weighing
   }
 }
 
+// Weighs, and again after each busy reply while retries are left. Each try has the whole
+// `deadline`, and no retry starts after `settle_end`.
+pub fn ask(
+  gateway: Gateway,
+  session: Session,
+  deadline: Duration,
+  settle_end: MonotonicTime? = none,
+) -> Weighing {
+  for _ in 0..gateway.busy_retries {
+    return weigh(gateway, session, deadline) catch :failed(:busy(reply)) {
+      if is_too_late(reply.wait, settle_end) { fail NotWeighed.failed(:busy(reply)) }
+
+      // The wait isn't cut short when the token runs out, or a new pairing would begin during it.
+      if not wait_out(session.balance, reply) { fail NotWeighed.failed(:interrupted) }
+
+      // A wait can run over, as it does if the program is suspended.
+      if is_too_late(0s, settle_end) { fail NotWeighed.failed(:busy(reply)) }
+      continue
+    }
+  }
+
+  weigh(gateway, session, deadline)
+}
+
+fn is_too_late(wait: Duration, settle_end: MonotonicTime?) -> Bool {
+  settle_end is some(end) and time_until(end) <= wait
+}
+
 // Asks until a weight is stable. `deadline` is for each ask.
 pub fn settle(
   gateway: Gateway,
@@ -54,9 +83,10 @@ pub fn settle(
 ) -> Weighing {
   claim before weigh(_, used, given) { identical(used, session) and given == deadline }
 
-  // It only asks again after an unstable weight, and while the clock shows time left to settle.
-  claim before weigh {
-    weigh never called or (last weigh returned reading and not reading.stable)
+  // It only asks again after an unstable weight. That ask, or a retry, only starts while the clock
+  // shows time left to settle.
+  claim before ask {
+    ask never called or (last ask returned reading and not reading.stable)
   }
 
   claim before weigh {
@@ -76,7 +106,7 @@ pub fn settle(
     if reading.stable { succeeds and result == reading }
   }
 
-  claim every weigh failed failure { fails failure }
+  claim every ask failed failure { fails failure }
   claim if fails NotWeighed.unsettled {
     any start_settling(given) returned end {
       given == settle_deadline and last time_until(end) returned left and left <= 0s
@@ -85,7 +115,7 @@ pub fn settle(
 
   end = start_settling(settle_deadline)
   loop {
-    reading = weigh(gateway, session, deadline)
+    reading = ask(gateway, session, deadline, end)
     if reading.stable { return reading }
 
     // An interruption ends this wait, and then the next ask fails without sending anything.

@@ -2,6 +2,7 @@ import client
 import fake_net { ConnectOutcome }
 import tasks
 import server/scenarios { Peers }
+import ./busy { Busy }
 import ./fake_lab { FakeLab, Quirk, policy, steps_of, with_gateway, wobble }
 import ./pairing
 
@@ -127,4 +128,73 @@ test "a token isn't sent past its margin while settling" {
   })
 
   expect asks() == 2
+}
+
+// ## A busy gateway
+
+test "a weighing that's sent again has its whole deadline again" {
+  Peers.quirks["B-1 weighing"] = [:busy(429, 60), :late(9997ms), :busy(429, 1), :late(10_001ms)]
+  with_gateway(gateway => {
+    session = aged_session(gateway, 10m)
+    expect ask(gateway, session, 10s) == stable
+    expect ask(gateway, session, 10s) fails :failed(:too_slow)
+  })
+
+  expect asks() == 4 and 60s <= Peers.time_to_repeat("B-1 weighing") <= 60s + 10ms
+}
+
+test "a busy weighing with no retries left fails at once" {
+  Peers.quirks["B-1 weighing"] = List.filled(3, Quirk.busy(503, 1)) + [:busy(429, 60)]
+  with_gateway(gateway => {
+    (session, start) = (aged_session(gateway, 10m), Clock.monotonic())
+    expect ask(gateway, session, 10s) fails :failed(:busy(Busy { status: 429, wait: 60s }))
+    expect has_taken(start, 3s)
+  })
+
+  expect asks() == 4
+}
+
+test "a token that reaches its margin during a wait isn't sent again, and the wait goes on" {
+  Peers.quirks["B-1 weighing"] = [:busy(503, 5)]
+  with_gateway(gateway => {
+    (session, start) = (aged_session(gateway, each(1s, 5s)), Clock.monotonic())
+    expect ask(gateway, session, 10s) fails :token_ran_out
+    expect has_taken(start, 5s)
+  })
+
+  expect asks() == 1
+}
+
+test "an interrupted wait is the reason, even if the token has run out by then" {
+  Peers.quirks["B-1 weighing"] = [:busy(503, 60)]
+  with_gateway(gateway => {
+    session = aged_session(gateway, 1s)
+    tasks.cancel_when(
+      () => expect ask(gateway, session, 10s) fails :failed(:interrupted),
+      () => _ = tasks.sleep(2s),
+    )
+  })
+}
+
+test "each ask while settling has its own count of retries" {
+  busy = List.filled(3, Quirk.busy(503, 1))
+  Peers.quirks["B-1 weighing"] = busy + [wobble] + busy
+  with_gateway(gateway => expect settle(gateway, aged_session(gateway, 1m), 10s, 10s) == stable)
+  expect asks() == 8
+}
+
+test "a retry that would start after the settle deadline fails at once, whatever the token's age" {
+  Peers.quirks["B-1 weighing"] = [wobble, :busy(503, 2)]
+  with_gateway(gateway => {
+    (session, start) = (aged_session(gateway, each(1s, 1m)), Clock.monotonic())
+    expect settle(gateway, session, 10s, 2500ms) fails :failed(:busy(Busy { status: 503, .. }))
+    expect has_taken(start, 500ms)
+  })
+
+  expect asks() == 2
+}
+
+test "a retry that starts before the settle deadline keeps its own, and counts" {
+  Peers.quirks["B-1 weighing"] = [:busy(503, 2), :late(9s)]
+  with_gateway(gateway => expect settle(gateway, aged_session(gateway, 1m), 10s, 2010ms) == stable)
 }
