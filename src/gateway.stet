@@ -244,6 +244,7 @@ fn send(
   claim if succeeds {
     last web.Client.send returned :response(response)
       and is_good(response.status, may_be_pending)
+      and not response.truncated
       and identical(result, response)
   }
 
@@ -270,6 +271,7 @@ fn send(
   // A good reply that comes in time is accepted, even if the run has just been interrupted.
   claim if last web.Client.send returned :response(response)
       and is_good(response.status, may_be_pending)
+      and not response.truncated
       and last time_until(due) returned left
       and left >= 0s {
     succeeds and identical(result, response)
@@ -293,8 +295,10 @@ fn send(
   time_limit = time_until(due)
   if time_limit <= 0s { fail Problem.too_slow }
 
-  // Without `:once`, the client takes a GET to be safe to repeat, token and all.
-  reply = api.send(path, web.Request { ..request, timeout: time_limit, effect: :once })
+  // Without `:once`, the client takes a GET to be safe to repeat, token and all. Without
+  // `truncate_body`, an error whose body is damaged would lose its Retry-After.
+  call = web.Request { ..request, timeout: time_limit, effect: :once, truncate_body: true }
+  reply = api.send(path, call)
   is_late = time_until(due) < 0s
 
   // An interruption can look like any other failure, but it doesn't undo a reply that came in time.
@@ -306,7 +310,7 @@ fn send(
   }
 
   match take reply {
-    :response(response) => response
+    :response(response) => if response.truncated { fail Problem.bad_reply } else { response }
     :timed_out | :not_sent(:timed_out) | :truncated(_, :timed_out | :stalled | :out_of_time) =>
       fail Problem.too_slow
     :not_sent(cause) => fail Problem.not_reached(cause.reason())

@@ -188,6 +188,15 @@ test "a reply with a date, two Retry-Afters or another status isn't busy" {
   expect_problem(error_with(504, "Retry-After: 1"), :too_slow)
 }
 
+test "a busy reply counts even if its body is cut off or malformed" {
+  framing = each("content-length: 99", "transfer-encoding: chunked", "content-length: 99999999")
+  reply = "HTTP/1.1 503 Busy\r\nretry-after: 1\r\n{framing}\r\n\r\n<html>\r\n"
+  expect_problem([test_peers.send(10, reply), Step { action: :close }], :busy(Busy {
+    status: 503,
+    wait: 1s,
+  }))
+}
+
 test "a reply that is late, or that stalls halfway, is too slow" {
   expect_problem(response_steps(1001, 200, `{"grams":"1","stable":true}`), :too_slow)
   expect_problem([test_peers.send(10, "HTTP/1.1 200 OK\r\n")], :too_slow)
@@ -198,12 +207,12 @@ test "a connection that breaks is lost" {
   expect_problem([Step { action: each(test_peers.Action.close, :reset) }], :connection_lost)
 }
 
-test "a reply that isn't HTTP, or is too large, is never quoted" {
+test "a reply that isn't HTTP, or is cut off, is never quoted" {
   (reply, problem) = each(
     ("t0ken\r\n\r\n", Problem.connection_lost),
     ("HTTP/1.1 200 OK\r\nt0ken\r\n\r\n", Problem.bad_reply),
     ("HTTP/1.1 200 OK\r\ntransfer-encoding: chunked\r\n\r\nt0ken\r\n", Problem.connection_lost),
-    ("HTTP/1.1 200 t0ken\r\ncontent-length: 99999999\r\n\r\nt0ken", Problem.bad_reply),
+    ("HTTP/1.1 200 t0ken\r\ncontent-length: 99999999\r\n\r\nt0ken", Problem.connection_lost),
   )
   expect_problem([test_peers.send(10, reply), Step { action: :close }], problem)
 }

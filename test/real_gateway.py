@@ -14,6 +14,7 @@ import threading
 import time
 
 STEPS = ["challenge", "confirmation", "code", "token"]
+TOO_LARGE = 17 << 20
 heard = collections.defaultdict(list)
 connections = []
 codes = []
@@ -46,6 +47,8 @@ class Gateway(http.server.BaseHTTPRequestHandler):
             self.reply(202, {})
         elif (balance, step) == ("wrong", "code"):
             self.reply(403, {})
+        elif (balance, step) == ("verbose", "confirmation"):
+            self.reply(200, {}, padding=TOO_LARGE)
         elif step == "token":
             self.reply(200, {"token": f"s3cret-{balance}", "lifetime_seconds": 900})
         else:
@@ -59,17 +62,24 @@ class Gateway(http.server.BaseHTTPRequestHandler):
         elif balance == "silent":
             with contextlib.suppress(ConnectionResetError):
                 self.rfile.read()
+        elif balance == "padded":
+            self.reply(200, {"grams": "1", "stable": True}, padding=TOO_LARGE)
+        elif balance == "swamped" and heard[balance].count(route) == 1:
+            self.reply(503, {}, padding=TOO_LARGE, retry_after=0)
         elif self.headers["Authorization"] == f"Bearer s3cret-{balance}":
             self.reply(200, {"grams": "12.3450", "stable": balance != "waiting"})
         else:
             self.reply(401, {})
 
-    def reply(self, status, value):
-        body = json.dumps(value).encode()
+    def reply(self, status, value, padding=0, retry_after=None):
+        body = json.dumps(value).encode() + b" " * padding
         self.send_response(status)
+        if retry_after is not None:
+            self.send_header("Retry-After", str(retry_after))
         self.send_header("Content-Length", str(len(body)))
         self.end_headers()
-        self.wfile.write(body)
+        with contextlib.suppress(ConnectionError):  # The client needn't read a body that's too large.
+            self.wfile.write(body)
 
     def log_message(self, *_):
         pass
@@ -173,6 +183,14 @@ assert result.stdout.startswith(
     "dropped: FAILED to weigh (paired): the connection to the gateway was lost\n"
 ), result
 assert heard["dropped"] == STEPS + ["weighing"], heard
+
+# A body that's too large spoils a good reply, even if its start could be read, but not a busy one.
+result = run(["verbose", "padded", "swamped"])
+assert result.stdout.splitlines()[:3] == [
+    "verbose: FAILED to pair at the confirmation step: the gateway's reply couldn't be read",
+    "padded: FAILED to weigh (paired): the gateway's reply couldn't be read",
+    "swamped: paired, 12.3450 g",
+], result
 
 # The default cache holds 256 tokens.
 connections.clear()
