@@ -156,6 +156,7 @@ pub fn steps_of(balance: Str, count: Int = 4) -> List<Text> {
 pub fn with_gateway<R: Owned>(
   story: concurrent fn(Gateway) -> R,
   dials: List<fake_net.ConnectOutcome> = [],
+  busy_retries: Int = 3,
 ) -> R {
   keeps_alive = dials.is_empty() and each(false, true)
   run = with_peers(
@@ -168,7 +169,7 @@ pub fn with_gateway<R: Owned>(
       if response.status == 0 { return [test_peers.Step { action: :close }] }
       reply_steps(response, keeps_alive)
     },
-    () => story(gateway.at("http://127.0.0.1:80", busy_retries: 3)),
+    () => story(gateway.at("http://127.0.0.1:80", busy_retries)),
   )
   take run.result else panic("the story didn't end")
 }

@@ -731,3 +731,16 @@ test "Ctrl-C ends the wait for a busy weighing, and keeps the weights so far" {
     expect times_heard("B weighing") == 1
   })
 }
+
+test "whatever fails, a busy weighing doesn't come back too soon or too often" {
+  Peers.quirks["B-1 token"] = [:busy(429, 1)]
+  Peers.quirks["B-1 weighing"] = List.filled(9, Quirk.busy(503, 20))
+  with_tool(() => {
+    run = simulate(() => run_command("one --busy-retries 2"))
+    expect run.exit_code != 0 and not (run.stdout + run.stderr).contains("s3cret")
+
+    weighings = Peers.arrivals.filter(arrival => arrival.name == "B-1 weighing")
+    expect weighings.size <= 3
+    for at in 1..weighings.size { expect weighings[at].time - weighings[at - 1].time >= 20s }
+  })
+}

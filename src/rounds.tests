@@ -2,6 +2,7 @@ import client
 import fake_net
 import tasks
 import server/scenarios { Peers }
+import ./busy { Busy }
 import ./fake_lab { FakeLab, Quirk, policy, steps_of, with_gateway, wobble }
 import ./gateway { Problem }
 import ./pairing { Step }
@@ -121,6 +122,8 @@ table Trouble | quirk: Quirk {
   broken      | :status(500)
   not_done    | :served_as(201)
   hang_up     | :hang_up
+  busy        | :busy(429, 0)
+  swamped     | :busy(503, 60)
 }
 
 // The fake checks the order of the steps, and the owner and age of each token that it's sent.
@@ -217,11 +220,16 @@ table problem_from(trouble: Trouble) -> Problem? {
   :broken             => :bad_status(500)
   :not_done           => :bad_status(201)
   :hang_up            => :connection_lost
+  :busy               => :busy(Busy { status: 429, wait: 0s })
+  :swamped            => :busy(Busy { status: 503, wait: 60s })
 }
 
 data Model {
   troubles: List<(Name, Route, Trouble)>,
   capacity: Int,
+  busy_retries: Int,
+  has_samples: Bool = false,
+  waits: List<(Int, Duration)> = [],         // which of `sent` was followed by a wait, and how long
   is_moving: Map<Text, List<Bool>> = Map(),  // for each of a balance's coming weighings
   cached: List<Name> = [],                   // the one that was used longest ago is first
   sent: List<Text> = [],
@@ -237,23 +245,47 @@ fn Model.ask(edit self, name: Name, route: Route) -> Problem? {
   problem_from(@troubles.remove(at).2)
 }
 
+// A minute's wait outlasts the deadline of every step.
+fn Model.take_step(edit self, name: Name, route: Route, retries: Int = 0) -> Problem? {
+  problem = try @ask(name, route)
+  :busy(reply) = problem else return problem
+  if retries == @busy_retries { return problem }
+  @waits.push((@sent.size - 1, reply.wait))
+  if reply.wait == 60s { :too_slow } else { @take_step(name, route, retries + 1) }
+}
+
 fn Model.attempt(edit self, name: Name) -> NotPaired? {
   for at, step in Step.all {
-    if @ask(name, Route.all[at]) is some(problem) { return NotPaired { step, problem } }
+    if @take_step(name, Route.all[at]) is some(problem) { return NotPaired { step, problem } }
   }
 
   none
 }
 
-// Only samples meet unstable weights here, and their 1300ms to settle has time for three asks.
-fn Model.settle(edit self, name: Name) -> NotWeighed? {
-  for _ in 0..3 {
-    edit coming = @is_moving.get_or_insert(name.id, [])
-    if coming.is_empty() or not coming.remove(0) { return :failed(try @ask(name, :weighing)) }
+// Only samples meet unstable weights here, and their 1300ms to settle has time for three asks,
+// but not for a minute's wait.
+fn Model.settle(edit self, name: Name, asks_left: Int = 3, retries: Int = 0) -> NotWeighed? {
+  edit coming = @is_moving.get_or_insert(name.id, [])
+  if not coming.is_empty() and coming.remove(0) {
     @sent.push("{name.id} weighing")
+    return if asks_left == 1 { :unsettled } else { @settle(name, asks_left - 1) }
   }
 
-  :unsettled
+  problem = try @ask(name, :weighing)
+  :busy(reply) = problem else return :failed(problem)
+  if retries == @busy_retries or (@has_samples and reply.wait == 60s) { return :failed(problem) }
+  @waits.push((@sent.size - 1, reply.wait))
+  @settle(name, asks_left, retries + 1)
+}
+
+// The gateway heard just the model's requests, and none of them during a wait.
+fn Model.expect_heard(self) {
+  expect Peers.heard == @sent
+  for (at, wait) in @waits {
+    if Peers.arrivals.get(at + 1) is some(next) {
+      expect next.time - Peers.arrivals[at].time >= wait
+    }
+  }
 }
 
 fn Model.weigh(edit self, name: Name, access: Access) -> Outcome {
@@ -292,6 +324,7 @@ fn Model.round(edit self, names: [Name]) -> List<Visit> {
 // With these limits, four rounds take far less than the five hours that a token lasts here.
 type Names = List<Name> where it.size <= 8
 type Troubles = List<(Name, Route, Trouble)> where it.size <= 40
+type Retries = Int where 0 <= it <= 3
 type Replies = Int where 0 <= it <= 12
 
 test "every request, weight and reason is the one that the model gives" (
@@ -300,6 +333,7 @@ test "every request, weight and reason is the one that the model gives" (
   tokens_expire: [Bool; 3],
   last_replies: Replies,
   capacity: Few,
+  busy_retries: Retries,
 ) {
   set_time_limit(120s)
   Peers.lifetime_seconds = 5 * 3600
@@ -310,7 +344,7 @@ test "every request, weight and reason is the one that the model gives" (
 
   with_gateway(gateway => {
     lab = Lab { gateway, policy, weighing_deadline: 10s }
-    var cache = TokenCache.new(capacity), model = Model { troubles, capacity }
+    var cache = TokenCache.new(capacity), model = Model { troubles, capacity, busy_retries }
     for is_long_pause in tokens_expire {
       if is_long_pause {
         _ = tasks.sleep(5h)
@@ -318,7 +352,7 @@ test "every request, weight and reason is the one that the model gives" (
       }
 
       expect run(lab, edit cache, names.map(name => name.id)) == model.round(names)
-      expect Peers.heard == model.sent
+      model.expect_heard()
     }
 
     // One more round is interrupted, unless it ends first.
@@ -330,8 +364,8 @@ test "every request, weight and reason is the one that the model gives" (
       () => while Peers.heard.size <= most and tasks.sleep(1s) is :woke {},
     )
     expect visits == model.round(names)
-    expect Peers.heard == model.sent
-  })
+    model.expect_heard()
+  }, busy_retries: busy_retries)
 }
 
 // The trouble with a weighing comes after some unstable weights. With these limits, troubles and
@@ -345,12 +379,13 @@ test "every sample's requests, and its weight or reason, are those that the mode
   requests: Samples,
   script: Script,
   capacity: Few,
+  busy_retries: Retries,
 ) {
   set_time_limit(120s)
   Peers.lifetime_seconds = 3600
   for name in Name.all { Peers.grams[name.id] = "{Int(name)}" }
 
-  var model = Model { troubles: [], capacity }
+  var model = Model { troubles: [], capacity, busy_retries, has_samples: true }
   for (name, route, trouble, wobbles) in script {
     edit quirks = Peers.quirks.get_or_insert("{name.id} {route}", [])
     if route is :weighing {
@@ -374,9 +409,9 @@ test "every sample's requests, and its weight or reason, are those that the mode
 
       expected = plain.reuse(name) else plain.pair(name)
       expect weigh_sample(lab, edit cache, name.id, 1300ms) == expected
-      expect Peers.heard == plain.sent
+      plain.expect_heard()
     }
-  })
+  }, busy_retries: busy_retries)
 
   expect_paired_before_weighed()
 }

@@ -18,6 +18,7 @@ TOO_LARGE = 17 << 20
 heard = collections.defaultdict(list)
 connections = []
 codes = []
+busy_times = []
 is_stuck = threading.Event()
 
 
@@ -49,6 +50,8 @@ class Gateway(http.server.BaseHTTPRequestHandler):
             self.reply(403, {})
         elif (balance, step) == ("verbose", "confirmation"):
             self.reply(200, {}, padding=TOO_LARGE)
+        elif (balance, step) == ("busy", "code") and is_first:
+            self.reply(429, {}, retry_after=1)
         elif step == "token":
             self.reply(200, {"token": f"s3cret-{balance}", "lifetime_seconds": 900})
         else:
@@ -62,6 +65,9 @@ class Gateway(http.server.BaseHTTPRequestHandler):
         elif balance == "silent":
             with contextlib.suppress(ConnectionResetError):
                 self.rfile.read()
+        elif balance == "busy":
+            busy_times.append(time.monotonic())
+            self.reply(503, {}, retry_after=1)
         elif balance == "padded":
             self.reply(200, {"grams": "1", "stable": True}, padding=TOO_LARGE)
         elif balance == "swamped" and heard[balance].count(route) == 1:
@@ -153,6 +159,16 @@ def ask(process, line):
     return next_record(process)
 
 
+def suspend_after_weighing(process, balance):
+    give_up = time.time() + 60
+    while "weighing" not in heard[balance]:
+        assert time.time() < give_up
+        time.sleep(0.01)
+    time.sleep(0.1)
+    process.send_signal(signal.SIGSTOP)
+    time.sleep(2.5)
+
+
 def check_stops_at_once(process, stop):
     process.send_signal(stop)
     assert process.wait(2) == -stop and process.stdout.read() == ""
@@ -203,6 +219,15 @@ assert 4000 < len(connections) < 4100, len(connections)
 
 # No code came twice, even from different runs of the program.
 assert len(set(codes)) == len(codes) > 2000
+
+# A busy request comes back after its wait, on the real clock. A code is sent again as it was.
+result = run(["busy"], "--busy-retries", "1", "--attempts", "1")
+assert result.stdout.startswith(
+    "busy: FAILED to weigh (paired): the gateway responded with status 503\n"
+), result
+assert result.stderr.count("busy: the gateway is busy, so waiting 1s\n") == 2, result
+assert heard["busy"] == STEPS[:3] + STEPS[2:] + ["weighing", "weighing"], heard
+assert busy_times[1] - busy_times[0] >= 1 and codes[-1] == codes[-2], (busy_times, codes[-2:])
 
 # A long list is reported within two seconds of a signal.
 others = [f"C-{n}" for n in range(100_000)]
@@ -258,16 +283,10 @@ for source in ["-", os.ttyname(terminal)]:
     check_stops_at_once(process, signal.SIGINT)
 
 # Ctrl-Z and then `kill %1`, with a timer that fired meanwhile, starts no further ask or request.
-for balance in ["waiting", "silent"]:
+for balance in ["waiting", "silent", "busy"]:
     process = start_samples("--weighing-deadline", "2s", "-")
     print(f"{balance}\tS-1\nB-1\tS-2", file=process.stdin, flush=True)
-    give_up = time.time() + 60
-    while "weighing" not in heard[balance]:
-        assert time.time() < give_up
-        time.sleep(0.01)
-    time.sleep(0.1)
-    process.send_signal(signal.SIGSTOP)
-    time.sleep(2.5)
+    suspend_after_weighing(process, balance)
     asked = list(heard[balance])
     process.send_signal(signal.SIGTERM)
     process.send_signal(signal.SIGCONT)
@@ -276,6 +295,17 @@ for balance in ["waiting", "silent"]:
     assert record.startswith(f",{balance},S-1,,FAILED"), record
     time.sleep(0.2)
     assert heard == {balance: asked}, heard
+
+# After Ctrl-Z and `fg`, a retry that the settle deadline has overtaken isn't sent.
+process = start_samples("--settle-deadline", "2s", "-")
+print("busy\tS-1", file=process.stdin, flush=True)
+suspend_after_weighing(process, "busy")
+asked = list(heard["busy"])
+process.send_signal(signal.SIGCONT)
+record = next_record(process)
+assert record == ",busy,S-1,,FAILED to weigh (paired): the gateway responded with status 503\n", record
+assert heard == {"busy": asked}, heard
+check_stops_at_once(process, signal.SIGINT)
 
 # A named pipe needn't have its writer yet.
 os.mkfifo("requests")
