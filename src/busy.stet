@@ -11,7 +11,8 @@ const max_wait_seconds = 60
 // The most times that one request is sent again.
 pub type Retries = Int where it >= 0
 
-pub data Busy { status: u16, wait: Duration }
+pub data Busy { status: u16, wait: Wait }
+pub type Wait = Duration where it >= 0s
 
 // Returns none unless the response is a busy one.
 pub fn Busy.of(response: web.Response) -> Busy? {

@@ -212,6 +212,34 @@ fn Gateway.post(
   due: MonotonicTime,
   may_be_pending: Bool = false,
 ) -> web.Response {
+  // It only sends again after a busy reply, once that reply's wait is over, and not too often.
+  claim before send {
+    send never returned _ and every send failed problem { problem is :busy(_) }
+  }
+
+  claim before send {
+    after send failed :busy(reply) { wait_out(balance, reply) returned true }
+  }
+
+  claim send.calls.size <= @busy_retries + 1
+  claim if fails Problem.busy(_) { send.calls.size == @busy_retries + 1 }
+
+  // A missed deadline sends the caller back to the first step, so that has to wait too.
+  claim if fails Problem.too_slow {
+    after send failed :busy(reply) { wait_out(balance, reply) returned true }
+  }
+
+  // Each try is the same request, and any answer but a busy one is passed on.
+  claim before send(_, asked, sent, given, _) {
+    asked == path_to(balance, route)
+      and given == due
+      and any json.encode<StepRequest>(encoded) returned text {
+        encoded == request and sent.body is :json(sent_text) and sent_text == text
+      }
+  }
+
+  claim every send failed problem { problem is :busy(_) or fails problem }
+
   (path, body) = (path_to(balance, route), json.encode(request))
   call = web.Request { method: "POST", body: :json(body) }
   for _ in 0..@busy_retries {

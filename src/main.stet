@@ -53,6 +53,10 @@ claim never uses gateway.send except [
   Gateway.weigh,
 ]
 
+// Every request goes through one of the two functions whose claims cover a busy reply.
+claim never uses gateway.send except [Gateway.post, Gateway.weigh]
+claim never uses weighing.weigh except [weighing.ask]
+
 // Cached or new, a session is exactly one that `attempt` returned earlier in this run.
 claim before weighing.weigh(_, session, _) { was_paired(session) }
 
@@ -76,6 +80,14 @@ claim before weighing.settle(_, _, _, settle_deadline) {
   any cli.read<Options> returned options {
     options.samples and settle_deadline == options.settle_deadline
   }
+}
+
+claim before Gateway.post(gateway) {
+  any cli.read<Options> returned options { gateway.busy_retries == options.busy_retries }
+}
+
+claim before weighing.ask(gateway) {
+  any cli.read<Options> returned options { gateway.busy_retries == options.busy_retries }
 }
 
 claim before TokenCache.new(capacity) {

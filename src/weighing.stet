@@ -54,6 +54,44 @@ pub fn ask(
   deadline: Duration,
   settle_end: MonotonicTime? = none,
 ) -> Weighing {
+  // It only weighs again after a busy reply, once that reply's wait is over, and not too often.
+  claim before weigh {
+    weigh never returned _ and every weigh failed failure { failure is :failed(:busy(_)) }
+  }
+
+  claim before weigh {
+    after weigh failed :failed(:busy(reply)) { wait_out(session.balance, reply) returned true }
+  }
+
+  claim weigh.calls.size <= gateway.busy_retries + 1
+
+  // It only gives up on a busy gateway with no retries left, or no time left to settle.
+  claim if fails NotWeighed.failed(:busy(reply)) {
+    weigh.calls.size == gateway.busy_retries + 1
+      or (settle_end is some(end) and last time_until(end) returned left and left <= reply.wait)
+  }
+
+  claim before weigh {
+    if weigh called and settle_end is some(end) { last time_until(end) returned left and left > 0s }
+  }
+
+  // A token that has run out may be replaced by a new pairing, so that has to wait too.
+  claim if fails NotWeighed.token_ran_out {
+    after weigh failed :failed(:busy(reply)) { wait_out(session.balance, reply) returned true }
+  }
+
+  // Each try is the same request, and any answer but a busy one is passed on.
+  claim before weigh(_, used, given) { identical(used, session) and given == deadline }
+  claim if succeeds { last Gateway.weigh(_, session.balance, _, _) returned result }
+  claim before Gateway.weigh(_, asked, _, _) { asked == session.balance }
+  claim every Gateway.weigh(_, asked, _, _) returned reading {
+    asked == session.balance and succeeds and result == reading
+  }
+
+  claim never fails NotWeighed.unsettled
+  claim every weigh failed failure { failure is :failed(:busy(_)) or fails failure }
+  claim if fails NotWeighed(failure) { failure is :failed(:interrupted) or weigh failed failure }
+
   for _ in 0..gateway.busy_retries {
     return weigh(gateway, session, deadline) catch :failed(:busy(reply)) {
       if is_too_late(reply.wait, settle_end) { fail NotWeighed.failed(:busy(reply)) }
@@ -83,15 +121,17 @@ pub fn settle(
 ) -> Weighing {
   claim before weigh(_, used, given) { identical(used, session) and given == deadline }
 
-  // It only asks again after an unstable weight. That ask, or a retry, only starts while the clock
-  // shows time left to settle.
+  // It only asks again after an unstable weight. That ask only starts while the clock shows time
+  // left to settle, and `ask` holds its retries to the same end.
   claim before ask {
     ask never called or (last ask returned reading and not reading.stable)
   }
 
-  claim before weigh {
-    weigh never called or any start_settling(given) returned end {
-      given == settle_deadline and last time_until(end) returned left and left > 0s
+  claim before ask(_, _, _, settle_end) {
+    any start_settling(given) returned end {
+      given == settle_deadline
+        and settle_end == some(end)
+        and (ask never called or (last time_until(end) returned left and left > 0s))
     }
   }
 
@@ -102,8 +142,9 @@ pub fn settle(
     result.stable and last Gateway.weigh(_, session.balance, _, _) returned result
   }
 
-  claim every Gateway.weigh returned reading {
-    if reading.stable { succeeds and result == reading }
+  claim before Gateway.weigh(_, asked, _, _) { asked == session.balance }
+  claim every Gateway.weigh(_, asked, _, _) returned reading {
+    asked == session.balance and if reading.stable { succeeds and result == reading }
   }
 
   claim every ask failed failure { fails failure }
