@@ -33,6 +33,21 @@ the round under way within two seconds, as long as its output is being read. Eac
 weight or the reason that it has, and the rest read `FAILED: the run was interrupted`. Between rounds,
 or while the list is being read, it prints nothing more. Either way it ends by that signal.
 
+## When the gateway is busy
+A reply is busy if its status is 429 or 503, and it has exactly one `Retry-After`, of 0 to 60 seconds
+in digits alone. Standard error then says `B-1: the gateway is busy, so waiting 2s`, and the same
+request is sent again after that wait. Nothing else is sent meanwhile, and Ctrl-C or SIGTERM ends the
+wait. The report and the records don't mention retries.
+
+`--busy-retries` (3) is the most times that one request is sent again. Each poll for a confirmation,
+and each ask while settling, has its own count, and a retry doesn't use up one of `--attempts`. With
+no retries left, a busy reply fails at once, like any other error with its status.
+
+A step of pairing keeps its deadline through the wait. If that has passed by the end of it, pairing
+starts again, which does use an attempt. So for a gateway that asks for 5s or more, lengthen the
+steps' deadlines. A weighing has its whole deadline again, but its token is still never sent past the
+margin. With `--samples`, a weighing fails at once if its retry would start after the settle deadline.
+
 ## Weighing samples
     out/pair-balances --samples - | tee records.csv
 
@@ -81,8 +96,8 @@ Only that one token is looked for, so another balance's, or an earlier one, woul
 
 ## What's proved and what's tested
 The proofs stop at the HTTP client. They cover what it's asked to send, and what's done with its
-answers. The deadlines, the margin, the attempts and the cache's size in them are proved to be those
-of the options. Items 1 to 5 cover samples as well as rounds.
+answers. The deadlines, the margin, the attempts, the retries and the cache's size in them are proved
+to be those of the options. Items 1 to 5 and 9 cover samples as well as rounds.
 
 Proved, in the order of the rules in NOTES.md:
 1. A request with a token, cached or new, only starts if the clock shows time left before the token's
@@ -91,19 +106,21 @@ Proved, in the order of the rules in NOTES.md:
    tested: with a slow connection, a slow TLS handshake and a dropped connection. Its timer starts a
    moment after the clock is read, and the margin has to cover that moment and the time in transit.
 2. Every attempt at pairing begins at the first step, and takes each later step only once the gateway
-   has accepted the one before it. Each step gets its own deadline, which all the polls for a
-   confirmation share. The clock is read after every reply, and one that's past the deadline is late
-   whatever it says. A late step starts a new attempt, until none are left. An error that comes in
-   time is judged by its status, even if its body is damaged. An interruption overrides both. What
-   each error means, and that a silent gateway is given up on in time, is only tested. It isn't
-   proved that a step is never given up on early, and one is if its TLS handshake takes over 10s.
+   has accepted the one before it. Each step gets its own deadline, which its retries and all the
+   polls for a confirmation share. The clock is read after every reply, and one that's past the
+   deadline is late whatever it says. A late step starts a new attempt, until none are left. An error
+   that comes in time and isn't busy is judged by its status, even if its body is damaged. An
+   interruption overrides both. What each error means, and that a silent gateway is given up on in
+   time, is only tested. It isn't proved that a step is never given up on early, and one is if its
+   TLS handshake takes over 10s.
 3. A balance is only asked for a weighing with a token that its own final step returned earlier in
    the run. No code can weigh with a session that it made up or extended, even by way of the cache.
    Each of the four steps, and a weighing, only succeeds on a 200. How a balance's name is spelled
    in a path is only tested.
 4. The compiler refuses to print or log a sealed token. Only src/token.stet can unseal one, and only
    one function there can make a header of it. The two calls whose replies may hold a token print
-   nothing, and their failures hold no text from a reply. That a weight is a decimal number, and
+   nothing but the notice of a busy wait, and their failures hold no text from a reply. All that the
+   notice takes from the reply is the wait. That a weight is a decimal number, and
    doesn't contain the token that was sent for it, is checked at every weighing. That the HTTP client
    logs no token is only tested.
 5. There's one cache. It never holds more tokens than its size, and never gives one balance another's.
@@ -123,12 +140,18 @@ Proved, in the order of the rules in NOTES.md:
    no stable weight that was fetched is left out. Without one, it has no time or grams, and says
    FAILED. Once the program has noticed an interruption, it takes no further request. Turning lines
    into requests, the time in a record, and writing its fields as CSV are only tested.
+9. A request is only retried after a busy reply, once the clock shows that its wait is over, and no
+   more often than `--busy-retries` allows. A step only fails as busy with no retries left, and a
+   weighing only then or with too little time left to settle. A wait is also over before its step
+   counts as late, or its token as run out. A new attempt, or a new token, begins a new count. Only a
+   429 or a 503 is busy, and its wait is at most 60s. Reading that wait from `Retry-After`, that it
+   doesn't last longer than was asked, and the notice's wording are only tested.
 
 For settling, it's proved that a token is only sent again for the same sample after an unstable
-weight, and while the clock shows time left before the settle deadline. A request only fails for not
-settling once that deadline has passed, and a round never settles. The 500ms between asks, and
-pairing again when a cached token is spent, are only tested. Memory was measured by hand, and stayed
-under 4 MB over 60,000 samples, 30,000 different balances and 3 million bad requests.
+weight or a busy reply, and while the clock shows time left before the settle deadline. A request
+only fails for not settling once that deadline has passed, and a round never settles. The 500ms
+between asks, and pairing again when a cached token is spent, are only tested. Memory was measured by
+hand, and stayed under 4 MB over 60,000 samples, 30,000 different balances and 3 million bad requests.
 
 It's also proved that each attempt draws 16 random bytes for its code. That those are what's sent,
 and that they differ from run to run, is only tested.
