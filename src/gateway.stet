@@ -239,6 +239,11 @@ fn Gateway.post(
   }
 
   claim every send failed problem { problem is :busy(_) or fails problem }
+  claim if succeeds {
+    last send returned response
+      and is_good(response.status, may_be_pending)
+      and identical(result, response)
+  }
 
   (path, body) = (path_to(balance, route), json.encode(request))
   call = web.Request { method: "POST", body: :json(body) }
@@ -317,6 +322,11 @@ fn send(
     } else {
       fails problem_of(status)
     }
+  }
+
+  // Nothing else passes for a busy reply, so nothing else is retried.
+  claim if fails Problem.busy(found) {
+    last web.Client.send returned :response(response) and Busy.of(response) == some(found)
   }
 
   if is_interrupted() { fail Problem.interrupted }

@@ -27,6 +27,10 @@ pub fn weigh(gateway: Gateway, session: Session, deadline: Duration) -> Weighing
 
   claim if succeeds { last Gateway.weigh returned result }
   claim if fails NotWeighed.failed(problem) { Gateway.weigh failed problem }
+  claim every Gateway.weigh failed problem {
+    problem is :too_slow or fails NotWeighed.failed(problem)
+  }
+
   claim never fails NotWeighed.unsettled
   claim if fails NotWeighed.token_ran_out {
     last time_until(session.usable_until) returned left and left <= 0s
