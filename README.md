@@ -44,7 +44,7 @@ and each ask while settling, has its own count, and a retry doesn't use up one o
 no retries left, a busy reply fails at once, like any other error with its status.
 
 A step of pairing keeps its deadline through the wait. If that has passed by the end of it, pairing
-starts again, which does use an attempt. So for a gateway that asks for 5s or more, lengthen the
+starts again, which does use an attempt. So if a step's waits may add up to 5s or more, lengthen the
 steps' deadlines. A weighing has its whole deadline again, but its token is still never sent past the
 margin. With `--samples`, a weighing fails at once if its retry would start after the settle deadline.
 
@@ -95,68 +95,70 @@ A weight whose text contains the token that was sent for it fails, as a reply th
 Only that one token is looked for, so another balance's, or an earlier one, would still be printed.
 
 ## What's proved and what's tested
-The proofs stop at the HTTP client. They cover what it's asked to send, and what's done with its
-answers. The deadlines, the margin, the attempts, the retries and the cache's size in them are proved
-to be those of the options. Items 1 to 5 and 9 cover samples as well as rounds.
+The numbers are those of the rules in NOTES.md. Items 1 to 5 and 9 cover samples as well as rounds.
+The deadlines, the margin and the limits in them are proved to be the ones in your options.
 
-Proved, in the order of the rules in NOTES.md:
-1. A request with a token, cached or new, only starts if the clock shows time left before the token's
-   expiry less the margin, and its time limit is no more than that time. The client is asked to send
-   it once, and to follow no redirect. That it obeys, and sends nothing after the limit, is only
-   tested: with a slow connection, a slow TLS handshake and a dropped connection. Its timer starts a
-   moment after the clock is read, and the margin has to cover that moment and the time in transit.
-2. Every attempt at pairing begins at the first step, and takes each later step only once the gateway
-   has accepted the one before it. Each step gets its own deadline, which its retries and all the
-   polls for a confirmation share. The clock is read after every reply, and one that's past the
-   deadline is late whatever it says. A late step starts a new attempt, until none are left. An error
-   that comes in time and isn't busy is judged by its status, even if its body is damaged. An
-   interruption overrides both. What each error means, and that a silent gateway is given up on in
-   time, is only tested. It isn't proved that a step is never given up on early, and one is if its
-   TLS handshake takes over 10s.
-3. A balance is only asked for a weighing with a token that its own final step returned earlier in
-   the run. No code can weigh with a session that it made up or extended, even by way of the cache.
-   Each of the four steps, and a weighing, only succeeds on a 200. How a balance's name is spelled
-   in a path is only tested.
-4. The compiler refuses to print or log a sealed token. Only src/token.stet can unseal one, and only
-   one function there can make a header of it. The two calls whose replies may hold a token print
-   nothing but the notice of a busy wait, and their failures hold no text from a reply. All that the
-   notice takes from the reply is the wait. That a weight is a decimal number, and
-   doesn't contain the token that was sent for it, is checked at every weighing. That the HTTP client
-   logs no token is only tested.
-5. There's one cache. It never holds more tokens than its size, and never gives one balance another's.
-6. Each round prints a line for each name on the list, in order. Its weight, or its reason, comes
-   from weighing or pairing that same balance in that round, and it says FAILED after the name just
-   when there's no weight. The client is asked for a new connection for each weighing. That nothing
-   from an earlier connection can then pass for its reply is only tested. So are the wording of the
-   reasons, the totals, and that a name that's listed twice is weighed twice.
-7. The weight from every weighing that succeeds is in its round's report, under its own balance, and
-   each round that begins goes on to write its report. Once the program has noticed an interruption,
-   no request or round starts, and a request that's cut short fails as interrupted. That a signal is
-   noticed, and in time, that it doesn't cut off the writing, and that the program ends by it, is
-   only tested.
-8. With `--samples`, each request that's taken gets one record, which is written before the next is
-   taken, and none is weighed once a record has been lost. The record has the request's own balance
-   and label. A weight in it is a stable one, which that balance gave after the request was read, and
-   no stable weight that was fetched is left out. Without one, it has no time or grams, and says
-   FAILED. Once the program has noticed an interruption, it takes no further request. Turning lines
-   into requests, the time in a record, and writing its fields as CSV are only tested.
-9. A request is only retried after a busy reply, once the clock shows that its wait is over, and no
-   more often than `--busy-retries` allows. A step only fails as busy with no retries left, and a
-   weighing only then or with too little time left to settle. A wait is also over before its step
-   counts as late, or its token as run out. A new attempt, or a new token, begins a new count. Only a
-   429 or a 503 is busy, and its wait is at most 60s. Reading that wait from `Retry-After`, that it
-   doesn't last longer than was asked, and the notice's wording are only tested.
+Proved:
+1. **No late token.** A weighing only starts if the clock shows time left before its token's expiry
+   less the margin, and it's limited to that time. The margin has to cover the time in transit, and
+   the moment between reading the clock and starting the request's timer.
+2. **Pairing starts again from the first step.** Each later step is only taken after a 200 for the
+   one before it. Each step has its own deadline, which its retries and polls share. A reply that
+   ends after the deadline is late whatever it says, and starts a new attempt if any are left. An
+   error that ends in time and isn't busy is judged by its status, even if its body is damaged. An
+   interruption overrides both.
+3. **No weighing before pairing.** A balance is only weighed with a token from its own final step,
+   earlier in this run, and that token's life is never extended. Each step, and a weighing, only
+   succeeds on a 200.
+4. **No token in the output.** A token is sealed, so the compiler refuses to print or log it. The
+   requests whose replies may hold one print only the notice of a busy wait, and their failures hold
+   no text from a reply. Every weight is checked as it arrives: it has to be a decimal number that
+   doesn't contain the token that was sent for it.
+5. **A bounded cache.** There's one cache. It never holds more tokens than its size, and never gives
+   one balance another's.
+6. **Every balance is reported.** Each round prints a line for each name on the list, in order. Its
+   weight or its reason comes from that same balance in that round, and it says FAILED just when
+   there's no weight.
+7. **An interruption loses no weight.** Each round that begins goes on to write its report, with
+   every weight that it fetched. Once the program has noticed an interruption, no request or round
+   starts, and a request that's cut short fails as interrupted.
+8. **One record for each sample.** Each request that's taken gets one record, which is written before
+   the next is taken. It has that request's own balance and label. A weight in it is a stable one,
+   which that balance gave after the request was read. Without a weight, it has no time or grams, and
+   says FAILED. Nothing is weighed once a record is lost, and no request is taken once an interruption
+   is noticed.
+9. **No early retry.** A request is only retried after a busy reply, once its wait is over, and no
+   more often than `--busy-retries` allows. A wait that has begun is also served before pairing
+   starts again for a deadline or a token that ran out meanwhile. The count is for one request, so a
+   new attempt or a new token begins a new one. If a busy reply is late, or fails its request, there's
+   no wait at all, and the next request goes at once.
 
-For settling, it's proved that a token is only sent again for the same sample after an unstable
-weight or a busy reply, and while the clock shows time left before the settle deadline. A request
-only fails for not settling once that deadline has passed, and a round never settles. The 500ms
-between asks, and pairing again when a cached token is spent, are only tested. Memory was measured by
-hand, and stayed under 4 MB over 60,000 samples, 30,000 different balances and 3 million bad requests.
+It's also proved that settling ends at the first stable weight. It only asks again after an unstable
+weight or a busy reply, and only before the settle deadline. "The weight didn't settle" is never
+said before that deadline, and a round never waits for a weight to settle. Each attempt at pairing
+draws 16 random bytes for its code.
 
-It's also proved that each attempt draws 16 random bytes for its code. That those are what's sent,
-and that they differ from run to run, is only tested.
+Only tested:
+- **That nothing is started over.** The limits on retries and on settling are proved for one weighing
+  at a time. That the program doesn't then begin another, after a failure or in place of a sample's
+  stable weight, is only tested. So is pairing again when a cached token is refused or runs out.
+- **The HTTP client.** The proofs cover what it's asked to do, and what's done with its answers. It's
+  asked to keep to its time limit, to send a token once, to follow no redirect, and to open a new
+  connection for each weighing. That it obeys, and logs no token, is only tested. The steps of
+  pairing share a connection, so a reply that's sent twice can pass for the next step's.
+- **Reading replies:** which are busy, how long they ask to wait, what each error means, and the
+  weight and the lifetime in them. It's proved that only a 429 or a 503 is busy, for at most 60s.
+- **Reading the list, the samples' lines and the options,** and weighing a name twice if it's listed
+  twice.
+- **Signals:** that one is noticed in time, doesn't cut off the writing, and ends the program. One
+  that comes while the program is suspended can be noticed a request late.
+- **Timing:** the 500ms between asks, that a wait isn't longer than was asked, and that a step isn't
+  given up on early. One is, if its TLS handshake takes over 10s.
+- **What's sent and printed:** a name's spelling in a path, each request's body with its code, the
+  wording, the totals, a record's time, the CSV and the exit codes.
+- **That a good balance gets weighed,** and which tokens are reused or dropped.
 
-The rest is only tested: reusing and dropping tokens, what's in each request's body, reading the
-list, the options and the replies, and the exit codes. The tests use a scripted gateway, with and
-without kept-alive connections, a plain model that predicts every request and result, injected
-faults, and real sockets over http and https. The program has never been run against a real gateway.
+The tests use a scripted gateway, a plain model that predicts every request and result, injected
+faults, and real sockets over http and https. Memory was measured by hand, and stayed under 4 MB over
+60,000 samples, 30,000 different balances and 3 million bad requests. The program has never been run
+against a real gateway.
