@@ -59,3 +59,50 @@ The program has none of them, and README.md now says that these parts are only t
 - A failed weighing, or a failed settling, is started once more with the same token, with no wait.
 - Each sample is weighed twice, and the first weight is dropped.
 - A 503 is never busy, and every wait is 0s.
+
+## 2027-01-07, a second review, at 395b81a
+One new bug, which is rare but can record a wrong weight. The code hasn't changed since the review
+above, so its two bugs are still open.
+
+I ran the built program against a scripted gateway, over http and https, where that review didn't
+look. I tried LIST replaced, edited and cut short while in use, typing at a terminal, Ctrl-C to the
+whole process group, and a killed TLS helper. I also tried Ctrl-Z during a slow connection or
+handshake and at random moments, replies that were held for 130s, and 20 other kinds of reply, such
+as chunked, interim and ended by a close. Memory and open files stayed level over 60,000 samples on
+https, and over thousands of failures.
+
+### Bugs
+**1. If a file of samples is saved over during the run, a sample can get another balance's weight, or
+a label that nobody gave, with exit code 0.** I only saw this with a file of over 4 KiB that's
+rewritten in place, as by `cp` or `>`. Replacing it with `mv` does no harm.
+- Input: `--samples q`, where q has the 400 lines `B-1⇥S-1001` to `B-1⇥S-1400`, and ⇥ is a tab. B-1
+  gives 1.0000 and B-2 gives 2.0000. While B-1's confirmation is awaited, `cp` the next batch over q.
+  That has the lines `B-2⇥S-2001` to `B-2⇥S-2400`.
+- Right: each record is for a line of one batch or the other, or else the run stops with exit code 2,
+  as it does when the file shrinks. Rule 8 in NOTES.md says that a weight is from the request's own
+  balance, and README.md that a record "has that request's own balance and label".
+- Seen, three times of three: record 373 is `TIME,B-1,S-2373,1.0000,token reused`, though S-2373 was
+  only ever listed for B-2. There's no warning, and the exit code is 0.
+- A small edit is enough. With the 600 lines `A⇥S-1001` to `A⇥S-1600`, change `S-1551` to `S-1551-b`
+  during the first weighing. The last weight is then recorded for `S-160`, S-1600 gets no record, and
+  the exit code is 0. The same happens with `--samples - < q`.
+
+### For the owner to decide
+I saw each of these. All may be as intended, but could hurt a user.
+1. **Queued samples for one balance all get whatever is on its pan.** Three requests that were sent
+   while a confirmation was awaited were weighed within 3ms, and all were recorded as good. NOTES.md
+   allows this, but README.md doesn't warn against scanning ahead.
+2. **Ctrl-Z at the wrong instant lets an expired token out at `fg`.** I suspended a run that weighs
+   without a pause, for 4s at a random moment. In 9 tries of 320, a token that lasted 3s arrived after
+   4s. No client can close that gap altogether, and a slow connection or handshake didn't widen it.
+3. **A balance named `#1` is a comment.** The list `#1`, `#2`, `B-3` weighs only B-3, and the request
+   `#1⇥S-1` gets no record. Both exit with 0.
+4. **Two kinds of simple gateway can't be paired with,** and the reason given is a lost connection.
+   One closes 20ms after each reply, without `Connection: close`. The other is on https, gives no
+   `Content-Length`, and closes without TLS's close_notify.
+5. **A cached token that gets 404 or 410 is kept.** If that's how a gateway says that it has forgotten
+   a session, the balance fails until the token runs out, and isn't paired again.
+6. **A confirmation in the last 500ms can be missed,** since no poll follows it. With
+   `--confirmation-deadline 2s`, confirming after 1.6s failed all three attempts.
+7. **After Ctrl-Z during a weighing, a record has the time of `fg`,** which was 8s late. After 11s, a
+   weight that had come in 0.3s was dropped as a missed deadline.
