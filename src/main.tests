@@ -610,6 +610,47 @@ test "a LIST that can't be read any further keeps its records, and exits with 2"
   })
 }
 
+// ## A file of samples that's saved over
+
+fn batch(balance: Str, first: Int, count: Int) -> Text {
+  List.filled_by(count, at => "{balance}\tS-{first + at}\n").join("")
+}
+
+// Runs `--samples q`, and rewrites q in place during the first weighing. Every sample has to be
+// recorded as it was first listed.
+fn expect_first_batch(balance: Str, count: Int, rewritten: Str) {
+  Peers.grams[balance] = "12.3450"
+  Peers.quirks["{balance} weighing"] = [:late(5s)]
+  with_tool(() => {
+    write_file("q", batch(balance, 1001, count))
+    process = start_command("--samples q")
+    expect becomes_true(1s, () => Peers.heard.has("{balance} weighing"))
+    main_host().edit_disk(disk => disk.files["q"] = copy rewritten.bytes)
+    expect process.wait_for_exit(1m) == 0
+
+    records = without_times(process.stdout()).trim_prefix(header).lines()
+    expect records.size == count
+    for at, record in records {
+      access = if at == 0 { "paired" } else { "token reused" }
+      expect record == "TIME,{balance},S-{1001 + at},12.3450,{access}"
+    }
+  })
+}
+
+test "the next batch, saved over the file, doesn't lend its labels to this one's weights" {
+  expect_first_batch("B-1", 400, batch("B-2", 2001, 400))
+}
+
+test "a file that's edited, emptied or added to is still weighed as it was" {
+  set_time_limit(120s)
+  listed = batch("A", 1001, 600)
+  expect_first_batch(
+    "A",
+    600,
+    each(listed.replace("S-1551", "S-1551-b"), "", listed + "A\tS-1601\n"),
+  )
+}
+
 // ## A busy gateway
 
 test "--busy-retries is a whole number from 0 up" {
