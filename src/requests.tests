@@ -84,3 +84,46 @@ test "the requests are those that the reader sees, however the input is cut up" 
   if sent < text.size { Stdin.after(1s * (cuts.size + 1), text.bytes[sent..]) }
   expect read_all("") == expected
 }
+
+// Offsets and sizes are in hundredths of the file's size.
+type Percent = Int where 0 <= it <= 100
+
+type Change =
+  | nothing
+  | overwrite(from: Percent)
+  | insert(at: Percent)
+  | shorten(to: Percent)
+  | append
+
+type LabelSize = Int where 1 <= it <= 9000
+type Batch = List<(LabelSize, Change)> where it.size <= 12
+
+fn changed(file: [u8], change: Change) -> List<u8> {
+  match change {
+    :nothing => copy file
+    :overwrite(from) => {
+      kept = file.size * from / 100
+      concat([file[..kept], "B\tT\n".repeat(file.size).bytes[..file.size - kept]])
+    }
+    :insert(at) => concat([file[..file.size * at / 100], "-b", file[file.size * at / 100..]])
+    :shorten(to) => copy file[..file.size * to / 100]
+    :append => concat([file, "B\tT\n"])
+  }
+}
+
+test "a file's requests are the lines that it had when it was opened, whatever becomes of it" (
+  batch: Batch,
+  is_last_line_open: Bool,
+) {
+  labels = List.filled_by(batch.size, at => "{at}".repeat(batch[at].0))
+  text = labels.map(label => "A\t{label}\n").join("")
+  Fs.files["q"] = copy (if is_last_line_open { text.trim_suffix("\n") } else { text[..] }).bytes
+
+  var requests = Requests.open("q")
+  for at, (_, change) in batch {
+    Fs.files["q"] = changed(Fs.files["q"], change)
+    expect requests.next() == sample("A", Label(labels[at]))
+  }
+
+  expect requests.next() is none
+}
