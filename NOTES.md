@@ -20,6 +20,7 @@
    request was read. This takes the place of rules 6 and 7, and rules 1 to 5 hold as they are.
 9. A request that got a busy reply is never sent again before its wait is over, nor more often than
    `--busy-retries` allows.
+10. A record's balance and label come from one whole line that the technician gave.
 
 ## Other rules
 - Balances are visited one at a time. Those with a live token go first, but the report keeps the
@@ -52,6 +53,9 @@
 - A balance that's listed twice is weighed twice.
 - Blanks around a name are ignored, including no-break spaces. A byte-order mark begins a new line,
   so lists from a Windows editor can be joined.
+- A plain file that's overwritten or shortened in the moment that it's being read is refused, with
+  exit code 2. So is one that's added to then, if it's standard input and was partly read or is open
+  for writing too.
 - A list with no names is refused before any pairing.
 - A weight is printed with the digits that the balance gave. In a round, an unstable one is marked
   "(unstable)", and still counts as fetched. No other text from the gateway is ever printed.
@@ -61,7 +65,7 @@ With `--samples`:
   toward a bad request's line number, as in a list.
 - A request is split at its first tab, so more tabs before the label are blanks. A control character
   is one of Unicode's category Cc. A comment that isn't UTF-8 is a bad request.
-- A folder is a LIST that can't be opened. A plain file is read up to the size it had at the start.
+- A folder is a LIST that can't be opened.
 - A request that's typed ahead is weighed when its turn comes.
 - An unstable weight is never recorded. If the next ask would be too late, the request still lasts
   until its settle deadline.

@@ -64,6 +64,10 @@ at a time, in order, and tokens are kept between them. The output is CSV, with a
 **Labels are written as given, so a spreadsheet may take one for a formula,** and run it, if it
 begins with `=`, `+`, `-` or `@`. Import the `sample` column as text.
 
+A plain file is read whole when the run begins, even as `- < FILE`, so memory grows with its size.
+Its requests are the lines that it held then, even if it's later overwritten, shortened or added to.
+Let it finish saving before you start. A pipe or a terminal is answered line by line, in level memory.
+
 Only a stable weight is recorded, with the time in UTC when it arrived. After an unstable one, the
 balance is asked again in 500ms, until `--settle-deadline` (10s) has passed since the first ask. An
 ask that's under way by then still counts. If a cached token is refused or reaches its margin, the

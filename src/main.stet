@@ -13,6 +13,7 @@ import web
 import ./balances { BalanceId }
 import ./busy { Retries }
 import ./gateway { Gateway }
+import ./input { Input }
 import ./interruption { is_interrupted, was_interrupted }
 import ./pairing { Attempts, Deadlines, Policy, Session, was_paired }
 import ./report
@@ -149,7 +150,7 @@ fn configured_gateway(busy_retries: Retries) -> Gateway {
 }
 
 fn read_list(file: cli.FileOrDash) -> List<BalanceId> {
-  bytes = io.reader_or_stdin(file.path()).read_all() catch e { fail CannotStart { reason: "{e}" } }
+  bytes = Input.open(file.path()).read_all() catch e { fail CannotStart { reason: "{e}" } }
   text = bytes.utf8() else fail CannotStart { reason: "the list isn't UTF-8" }
   list = balances.parse_list(text) catch e {
     fail CannotStart { reason: "line {e.line_number} of the list isn't a balance's name" }

@@ -499,6 +499,20 @@ test "the options, LIST and GATEWAY_URL are refused in that order, with no outpu
   })
 }
 
+test "a file of samples is checked before GATEWAY_URL, but its lines aren't" {
+  (list, message) = each(
+    ("batch.txt", "GATEWAY_URL isn't set"),
+    ("missing.txt", "no such file or folder"),
+    ("batches", "it's a folder"),
+  )
+  with_tool(() => {
+    write_file("batch.txt", "# Tuesday\nB-1\tS-1\nB-1\n%2e%2e\tS-2\nB-2\tS-3")
+    write_file("batches/tuesday.txt", "B-1\tS-1\n")
+    run = run_command("GATEWAY_URL= --samples {list}")
+    expect run.exit_code == 2 and run.stdout == "" and run.stderr.contains(message)
+  })
+}
+
 test "without --samples, an unstable weight is reported at once" {
   Peers.quirks["B-1 weighing"] = [wobble]
   with_tool(() => {
@@ -594,19 +608,6 @@ test "whatever fails, the records are in order, each with its own stable weight 
       3 => expect run.stderr.contains("a record was lost")
       else => expect run.exit_code is 137 | 143  // The simulation sent SIGKILL or SIGTERM.
     }
-  })
-}
-
-test "a LIST that can't be read any further keeps its records, and exits with 2" {
-  Peers.quirks["A weighing"] = [:late(5s)]
-  with_tool(() => {
-    write_file("requests", "A\tS-1\n{"#\n".repeat(100_000)}B\tS-2\n")
-    process = start_command("--samples requests")
-    expect becomes_true(1s, () => Peers.heard.has("A weighing"))
-    main_host().edit_disk(disk => disk.files["requests"].clear())
-    expect process.wait_for_exit(1m) == 2
-    expect without_times(process.stdout()) == "{header}TIME,A,S-1,1.50,paired\n"
-    expect process.stderr().contains(`pair-balances: "requests": `)
   })
 }
 

@@ -1,24 +1,17 @@
 // Requests to weigh a sample, which are read one at a time as they arrive.
-import io
 import unicode
 import ./balances { BalanceId, byte_order_mark, is_blank_or_comment }
+import ./input { Input }
 
 pub type Label = Text where not it.is_empty() and not it.has_controls()
 
 pub data Sample { balance: BalanceId, label: Label }
 pub type Request = sample(Sample) | bad(line_number: Int)
 
-pub type Requests { input: io.Reader, line_number: Int = 1 }
+pub type Requests { input: Input, line_number: Int = 1 }
 
-// Reads standard input if there's no path. This doesn't wait for any input.
-pub fn Requests.open(path: Path?) -> Requests {
-  // Otherwise a folder would open, and only fail at the first read.
-  if path is some(named) and io.stat(named)?.kind is some(:folder) {
-    fail io.error(named, :is_folder)
-  }
-
-  Requests { input: io.reader_or_stdin(path) }
-}
+// Reads standard input if there's no path.
+pub fn Requests.open(path: Path?) -> Requests { Requests { input: Input.open(path) } }
 
 // Skips blank lines and comments. Returns none at the end of the input.
 pub fn Requests.next(edit self) -> Request? {

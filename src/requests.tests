@@ -1,3 +1,4 @@
+import io
 import system { FakeDisk, FakeStdin }
 
 with Stdin = FakeStdin.new(""), Fs, Disk, FileInfo, FileControl = FakeDisk.new()

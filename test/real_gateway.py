@@ -135,14 +135,14 @@ def check_interrupted(process, stop, others=()):
 
 
 # Returns once the header has come, which is before any input is sent.
-def start_samples(*arguments, stdin=subprocess.PIPE):
+def start_samples(*arguments, stdin=subprocess.PIPE, stderr=subprocess.DEVNULL):
     heard.clear()
     process = subprocess.Popen(
         [os.environ["PROGRAM"], "--samples", *arguments],
         env={**os.environ, "GATEWAY_URL": f"http://127.0.0.1:{server.server_port}", "TZ": "EST5"},
         stdin=stdin,
         stdout=subprocess.PIPE,
-        stderr=subprocess.DEVNULL,
+        stderr=stderr,
         text=True,
     )
     assert next_record(process) == "time,balance,sample,grams,result\n"
@@ -281,6 +281,14 @@ for source in ["-", os.ttyname(terminal)]:
     os.write(keyboard, b"B-1\tS-1\r")
     assert next_record(process).endswith("Z,B-1,S-1,12.3450,paired\n")
     check_stops_at_once(process, signal.SIGINT)
+
+# A LIST that can't be read any further keeps its records, and exits with 2.
+process = start_samples("-", stdin=terminal, stderr=subprocess.PIPE)
+os.write(keyboard, b"B-1\tS-1\rB-1\tS")
+assert next_record(process).endswith("Z,B-1,S-1,12.3450,paired\n")
+os.close(keyboard)
+assert process.wait(60) == 2 and process.stdout.read() == ""
+assert "pair-balances: " in process.stderr.read()
 
 # Ctrl-Z and then `kill %1`, with a timer that fired meanwhile, starts no further ask or request.
 for balance in ["waiting", "silent", "busy"]:
