@@ -21,6 +21,8 @@
 9. A request that got a busy reply is never sent again before its wait is over, nor more often than
    `--busy-retries` allows.
 10. A record's balance and label come from one whole line that the technician gave.
+11. One request's reply never passes for another's. Whatever a gateway does with a connection after a
+    whole reply doesn't affect a later request.
 
 ## Other rules
 - Balances are visited one at a time. Those with a live token go first, but the report keeps the

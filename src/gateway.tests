@@ -224,8 +224,33 @@ test "a redirect isn't followed with the token" {
 
 // Sends a weight after 10 ms, and leaves the connection open.
 fn weight(grams: Int) -> Step {
-  body = json.object().put("grams", "{grams}").put("stable", true).finish()
-  test_peers.send(10, "HTTP/1.1 200 OK\r\ncontent-length: {body.size}\r\n\r\n{body}")
+  kept_open(200, json.object().put("grams", "{grams}").put("stable", true).finish())
+}
+
+fn kept_open(status: Int, body: Str) -> Step {
+  test_peers.send(10, "HTTP/1.1 {status} OK\r\ncontent-length: {body.size}\r\n\r\n{body}")
+}
+
+// A body that suits every route, and has this number as its challenge, code, lifetime and weight.
+fn numbered(number: Int) -> Text {
+  var body = json.object().put("token", "t0ken").put("lifetime_seconds", number).put("stable", true)
+  for field in ["challenge", "code", "grams"] { body = body.put(field, "{number}") }
+  body.finish()
+}
+
+// Returns the number in the reply. A confirmation's has none.
+fn Gateway.ask_number(self, route: Route) -> Int? {
+  (challenge, code, due) = (Challenge("c1"), Code("1234"), due_in(1s))
+  match route {
+    :challenge => Text(@request_challenge("B-1", due)).to_int()
+    :confirmation => {
+      @await_confirmation("B-1", challenge, due)
+      none
+    }
+    :code => Text(@exchange_code("B-1", challenge, code, due)).to_int()
+    :token => @request_token("B-1", challenge, code, due).lifetime.seconds()
+    :weighing => @weigh("B-1", any_token(), due).grams.to_int()
+  }
 }
 
 test "a reply that's sent twice isn't taken for the next balance's weight" {
@@ -247,7 +272,7 @@ test "a weighing isn't lost when the gateway closes an idle connection just then
 table Afterthought | action: test_peers.Action {
   close            | :close
   reset            | :reset
-  another_weight   | weight(999).action
+  another_reply    | kept_open(200, numbered(999)).action
   idle_notice      | :send(copy "HTTP/1.1 408 Timeout\r\ncontent-length: 0\r\n\r\n".bytes)
   stray_bytes      | :send(copy "}".bytes)
 }
@@ -255,21 +280,29 @@ table Afterthought | action: test_peers.Action {
 // In milliseconds. A delay lets the reply arrive first, and often crosses with the next request.
 type Delay = Int where 2 <= it <= 20
 type Pause = Int where 0 <= it <= 20
-type Turns = List<(Afterthought, Delay, Pause)> where it.size <= 6
+type Turns = List<(Route, Bool, Afterthought, Delay, Pause)> where it.size <= 6
 
-test "a weighing gets its own reply, whatever follows the replies before it" (turns: Turns) {
+test "each request is sent once and gets its own reply, whatever follows the replies before it" (
+  turns: Turns,
+) {
   // A reset doesn't wait for a slow write, so it would cut off the reply that it's meant to follow.
   fake_net.Network.set_faults(fake_net.Faults { slow_writes_per_1000: 0 })
 
   var replies = List<List<Step>>()
-  for at, (afterthought, after_ms, _) in turns {
-    replies.push([weight(at), Step { after_ms, action: afterthought.action }])
+  for at, (_, is_refused, afterthought, after_ms, _) in turns {
+    reply = kept_open(if is_refused { 403 } else { 200 }, numbered(at))
+    replies.push([reply, Step { after_ms, action: afterthought.action }])
   }
 
   _ = talk(
     replies,
-    gateway => for at, (_, _, pause_ms) in turns {
-      expect gateway.weigh("B-{at}", any_token(), due_in(1s)).grams == "{at}"
+    gateway => for at, (route, is_refused, _, _, pause_ms) in turns {
+      if is_refused {
+        expect gateway.ask_number(route) fails :refused
+      } else {
+        expect gateway.ask_number(route) == if route is :confirmation { none } else { some(at) }
+      }
+
       _ = tasks.sleep(1ms * pause_ms)
     },
   )

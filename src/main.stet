@@ -54,6 +54,9 @@ claim never uses gateway.send except [
   Gateway.weigh,
 ]
 
+// No request shares a connection, so nothing that follows one reply can reach a later request.
+claim before web.Client.send(client, _, _) { client.network?.reuse is some(:never) }
+
 // Every request goes through one of the two functions whose claims cover a busy reply.
 claim never uses gateway.send except [Gateway.post, Gateway.weigh]
 claim never uses weighing.weigh except [weighing.ask]
