@@ -29,10 +29,7 @@
   list's order, and is printed at the end of each round.
 - Only a missed deadline restarts pairing. Any other failure, such as a rejected code, a 500, a busy
   reply with no retries left or a lost connection, fails that balance until it next comes up on the
-  list or in a round. A request is never repeated for a lost connection, even if that was one that
-  had been kept alive.
-- Each weighing has a connection of its own, so that nothing left on an earlier one can pass for its
-  reply. The steps of pairing share a kept-alive connection.
+  list or in a round. A request is never repeated for a lost connection.
 - A reply that's read after its deadline is a missed deadline, whatever it says, even if it's busy.
 - An error's status and `Retry-After` count even if its body is cut off or too large.
 - A busy reply that fails its request starts no wait, so the next request is sent at once.

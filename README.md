@@ -83,6 +83,7 @@ by that signal.
 
 ## The gateway's API
 Each path begins with `/balances/NAME`. GATEWAY_URL has to be https, unless it's on this machine.
+Each request has a connection of its own, so over https its deadline includes a handshake.
 
 | Request | Sends | Reply | Default deadline |
 |-|-|-|-|
@@ -148,8 +149,8 @@ Only tested:
   stable weight, is only tested. So is pairing again when a cached token is refused or runs out.
 - **The HTTP client.** The proofs cover what it's asked to do, and what's done with its answers. It's
   asked to keep to its time limit, to send a token once, to follow no redirect, and to open a new
-  connection for each weighing. That it obeys, and logs no token, is only tested. The steps of
-  pairing share a connection, so a reply that's sent twice can pass for the next step's.
+  connection for each request, so that no reply can pass for another's (rule 11). That it obeys, and
+  logs no token, is only tested.
 - **Reading replies:** which are busy, how long they ask to wait, what each error means, and the
   weight and the lifetime in them. It's proved that only a 429 or a 503 is busy, for at most 60s.
 - **Reading the list, the samples' lines and the options,** and weighing a name twice if it's listed

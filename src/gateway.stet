@@ -14,6 +14,9 @@ const poll_interval = 500ms
 pub type Gateway { url: Url, api: web.Client, pub readonly busy_retries: Retries }
   // A request's time limit doesn't cover the wait for its turn under a rate limit.
   claim @api.max_rate is none
+  claim never_shares_connections(@api)
+
+spec fn never_shares_connections(api: web.Client) -> Bool { api.network?.reuse is some(:never) }
 
 // Problems are printed, so none of them holds text from a reply, which might quote a token.
 pub type Problem =
@@ -34,7 +37,10 @@ pub fn at(url: Url, busy_retries: Retries) -> Gateway {
   sample = Token.seal("sample") else panic("a plain word is a valid token")
   site = web.site(url)
   _ = sample.as_bearer(url) catch _ { fail Unencrypted {} }
-  Gateway { url, api: web.Client { site }, busy_retries }
+
+  // On a connection that was kept alive, a close would lose the next request, and an extra reply
+  // would pass for that request's own.
+  Gateway { url, api: web.Client { site, network: web.Network { reuse: :never } }, busy_retries }
 }
 
 // ## The steps of pairing
@@ -161,7 +167,6 @@ pub fn Gateway.weigh(self, balance: BalanceId, token: Token, due: MonotonicTime)
       and request.max_redirects == 0
   }
 
-  claim before web.Client.send(client, _, _) { client.network?.reuse is some(:never) }
   claim web.Client.send.calls.size <= 1 and web.Http.send.calls.size <= 1
 
   // The request is for this balance, with this token, and the weight is read from its reply.
@@ -187,10 +192,7 @@ pub fn Gateway.weigh(self, balance: BalanceId, token: Token, due: MonotonicTime)
   claim if fails Problem(problem) { problem is :bad_reply or send failed problem }
 
   auth = token.as_bearer(@url) catch _ { panic("`at` checked that this URL may have tokens") }
-
-  // A weighing has a connection of its own. Its reply doesn't name the balance, so on a shared one,
-  // an extra reply to an earlier request would pass for this balance's weight.
-  api = web.Client { ..@api, auth, network: web.Network { reuse: :never } }
+  api = web.Client { ..@api, auth }
   reading = decode<Weighing>(send(api, path_to(balance, :weighing), web.Request {}, due))
   if token.appears_in(reading.grams) { fail Problem.bad_reply }
 
@@ -266,6 +268,8 @@ fn send(
   due: MonotonicTime,
   may_be_pending: Bool = false,
 ) -> web.Response {
+  proved require never_shares_connections(api)
+
   // Nothing sleeps between the look at the clock and the request.
   claim before web.Client.send(_, _, sent) { ends_at(sent, due) }
   claim never uses tasks except [web.Client.send, is_interrupted]

@@ -214,8 +214,8 @@ result = run([f"B-{n}" for n in range(2000)], "--rounds", "2", "--pause", "0s")
 assert result.returncode == 0, result.stdout[-500:]
 assert result.stdout.endswith("2000 weighed (1744 paired, 256 reused), 0 failed\n")
 
-# Each of those 4000 weighings had a connection of its own, and pairing kept its connections alive.
-assert 4000 < len(connections) < 4100, len(connections)
+# Each of those 4000 weighings, and each step of those 3744 pairings, had a connection of its own.
+assert len(connections) == 4000 + 4 * 3744, len(connections)
 
 # No code came twice, even from different runs of the program.
 assert len(set(codes)) == len(codes) > 2000
