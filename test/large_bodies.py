@@ -1,0 +1,48 @@
+#!/usr/bin/env python3
+# Runs the built program against a gateway whose errors have huge, slow bodies.
+import time
+
+from scripted import Gateway
+
+
+# The body has 20 MiB, and arrives at 1 MiB a second.
+def reply_slowly(request, status, headers=""):
+    head = f"HTTP/1.1 {status} Error\r\n{headers}Content-Length: {20 << 20}\r\n\r\n"
+    request.wfile.write(head.encode())
+    for _ in range(20 * 16):
+        request.wfile.write(b" " * (64 << 10))
+        time.sleep(1 / 16)
+
+
+def broken_at_token(request):
+    if request.route == "token":
+        reply_slowly(request, 500)
+    else:
+        request.reply()
+
+
+with Gateway(broken_at_token) as gateway:
+    result = gateway.run("-", input="A\n")
+    line = "A: FAILED to pair at the token step: the gateway responded with status 500"
+    assert result == (1, [line, "0 weighed (0 paired, 0 reused), 1 failed"]), result
+    assert len(gateway.times_of("A challenge")) == 1
+
+
+def refuses_and_is_busy(request):
+    if (request.name, request.count) == ("A weighing", 2):
+        reply_slowly(request, 401)
+    elif (request.name, request.count) == ("B code", 1):
+        reply_slowly(request, 503, "Retry-After: 1\r\n")
+    else:
+        request.reply()
+
+
+with Gateway(refuses_and_is_busy) as gateway:
+    start = time.monotonic()
+    result = gateway.run("-", input="A\nA\nB\n")
+    assert time.monotonic() - start < 5
+    lines = [f"{balance}: paired, 12.3450 g" for balance in "AAB"]
+    assert result == (0, lines + ["3 weighed (3 paired, 0 reused), 0 failed"]), result
+    assert [len(gateway.times_of(f"{balance} challenge")) for balance in "AB"] == [2, 1]
+    first, second = gateway.times_of("B code")
+    assert second - first >= 1
