@@ -308,6 +308,74 @@ test "each request is sent once and gets its own reply, whatever follows the rep
   )
 }
 
+type Framing = length | chunks | until_closed
+
+// `sent` bytes of the body come at once. If it `stalls`, the rest of it never does.
+fn sized_reply(status: Int, framing: Framing, sent: Int, stalls: Bool) -> List<Step> {
+  body = numbered(7).pad_end(sent)
+  (header, framed) = match framing {
+    :length => ("content-length: {if stalls { 20 << 20 } else { sent }}", body)
+    :chunks => (
+      "transfer-encoding: chunked",
+      "{sent.hex(1)}\r\n{body}\r\n{if stalls { "" } else { "0\r\n\r\n" }}",
+    )
+    :until_closed => ("connection: close", body)
+  }
+
+  reply = test_peers.send(10, "HTTP/1.1 {status} OK\r\nretry-after: 0\r\n{header}\r\n\r\n{framed}")
+  if stalls { [reply] } else { [reply, Step { action: :close }] }
+}
+
+// What each status comes to, if its body is too large.
+table Verdict | status: Int | problem: Problem {
+  good        | 200         | :bad_reply
+  moved       | 302         | :bad_status(302)
+  refused     | 401         | :refused
+  broken      | 500         | :bad_status(500)
+  busy        | 503         | :busy(Busy { status: 503, wait: 0s })
+}
+
+fn check_body(route: Route, verdict: Verdict, framing: Framing, sent: Int, stalls: Bool) {
+  is_too_large = sent > 65_536
+  is_late = stalls and not is_too_large
+  tries = if verdict is :busy and route is not :weighing and not is_late { 4 } else { 1 }
+  _ = talk(List.filled(tries, sized_reply(verdict.status, framing, sent, stalls)), gateway => {
+    start = Clock.monotonic()
+    if is_late {
+      expect gateway.ask_number(route) fails :too_slow
+    } else if verdict is :good and not is_too_large {
+      expect gateway.ask_number(route) == if route is :confirmation { none } else { some(7) }
+    } else {
+      expect gateway.ask_number(route) fails verdict.problem
+    }
+
+    expect (Clock.monotonic() - start >= 1s) == is_late
+  })
+}
+
+type BodySize = Int where 200 <= it <= 200_000
+
+test "a body is waited for up to 64 KiB and no further, at any route and with any status" (
+  route: Route,
+  verdict: Verdict,
+  framing: Framing,
+  sent: BodySize,
+  stalls: Bool,
+) {
+  set_time_limit(120s)
+  check_body(route, verdict, framing, sent, stalls)
+}
+
+test "a body of 64 KiB is within the limit, and one more byte isn't" {
+  check_body(
+    :weighing,
+    each(Verdict.all),
+    each(Framing.all),
+    each(65_536, 65_537),
+    each(false, true),
+  )
+}
+
 test "a weight has to be a decimal number" {
   grams = each("", "-", "1.", ".5", "1.2.3", "--1", "1e3", "t0ken")
   expect_problem(ok(json.object().put("grams", grams).put("stable", true).finish()), :bad_reply)
