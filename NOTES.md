@@ -31,7 +31,9 @@
   reply with no retries left or a lost connection, fails that balance until it next comes up on the
   list or in a round. A request is never repeated for a lost connection.
 - A reply that's read after its deadline is a missed deadline, whatever it says, even if it's busy.
-- An error's status and `Retry-After` count even if its body is cut off or too large.
+- An error's status and `Retry-After` count even if its body is cut off.
+- A body is too large once more than 64 KiB of it has arrived, whatever length it announces. A
+  confirmation's 202 with such a body is a reply that couldn't be read, as a 200 is.
 - A busy reply that fails its request starts no wait, so the next request is sent at once.
 - A request whose reply is still arriving at Ctrl-C or SIGTERM is interrupted, whatever its status.
 - An interrupted run waits 10s for output that nobody is reading, and then loses what's unwritten. A

@@ -96,6 +96,10 @@ Each request has a connection of its own, so over https its deadline includes a 
 401 and 403 are refusals, 404 is an unknown balance, and 408, 410 and 504 count as a missed deadline.
 Only 200 is success. Apart from a confirmation's 202, any other 2xx is an error, just as a 500 is.
 
+A body over 64 KiB is too large, and the rest isn't waited for. Such an error is judged by its status
+and `Retry-After`, and such a 200 is a reply that couldn't be read. A body that stalls within the
+limit is a missed deadline.
+
 A weight whose text contains the token that was sent for it fails, as a reply that couldn't be read.
 Only that one token is looked for, so another balance's, or an earlier one, would still be printed.
 
@@ -151,8 +155,9 @@ Only tested:
   asked to keep to its time limit, to send a token once, to follow no redirect, and to open a new
   connection for each request, so that no reply can pass for another's (rule 11). That it obeys, and
   logs no token, is only tested.
-- **Reading replies:** which are busy, how long they ask to wait, what each error means, and the
-  weight and the lifetime in them. It's proved that only a 429 or a 503 is busy, for at most 60s.
+- **Reading replies:** which are busy, how long they ask to wait, what each error means, the limit of
+  64 KiB, and the weight and the lifetime in them. It's proved that only a 429 or a 503 is busy, for
+  at most 60s.
 - **Reading the list, the samples' lines and the options,** and weighing a name twice if it's listed
   twice.
 - **Signals:** that one is noticed in time, doesn't cut off the writing, and ends the program. One

@@ -10,6 +10,7 @@ import ./timing { time_until }
 import ./token { Token }
 
 const poll_interval = 500ms
+const max_body = 64 << 10  // in bytes
 
 pub type Gateway { url: Url, api: web.Client, pub readonly busy_retries: Retries }
   // A request's time limit doesn't cover the wait for its turn under a rate limit.
@@ -338,8 +339,15 @@ fn send(
   if time_limit <= 0s { fail Problem.too_slow }
 
   // Without `:once`, the client takes a GET to be safe to repeat, token and all. Without
-  // `truncate_body`, an error whose body is damaged would lose its Retry-After.
-  call = web.Request { ..request, timeout: time_limit, effect: :once, truncate_body: true }
+  // `truncate_body`, an error whose body is damaged or too large would lose its Retry-After.
+  call = web.Request {
+    ..request,
+    timeout: time_limit,
+    effect: :once,
+    max_body,
+    truncate_body: true,
+  }
+
   reply = api.send(path, call)
   is_late = time_until(due) < 0s
 

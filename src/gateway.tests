@@ -240,7 +240,8 @@ fn numbered(number: Int) -> Text {
 
 // Returns the number in the reply. A confirmation's has none.
 fn Gateway.ask_number(self, route: Route) -> Int? {
-  (challenge, code, due) = (Challenge("c1"), Code("1234"), due_in(1s))
+  // A real timer fires after its time, but a simulated one only does if that's between two ticks.
+  (challenge, code, due) = (Challenge("c1"), Code("1234"), due_in(1s + 500us))
   match route {
     :challenge => Text(@request_challenge("B-1", due)).to_int()
     :confirmation => {

@@ -46,3 +46,13 @@ with Gateway(refuses_and_is_busy) as gateway:
     assert [len(gateway.times_of(f"{balance} challenge")) for balance in "AB"] == [2, 1]
     first, second = gateway.times_of("B code")
     assert second - first >= 1
+
+
+def stalls_within_limit(request):
+    head = f"HTTP/1.1 500 Error\r\nContent-Length: {20 << 20}\r\n\r\n"
+    request.wfile.write(head.encode() + b" " * (64 << 10))
+
+
+with Gateway(stalls_within_limit) as gateway:
+    _, lines = gateway.run("--challenge-deadline", "1s", "--attempts", "1", "-", input="A\n")
+    assert lines[0].endswith("the deadline was missed, and no attempts are left"), lines
