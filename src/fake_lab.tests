@@ -39,8 +39,9 @@ pub shared data FakeLab {
   margin: Duration = policy.safety_margin,  // the client's
   lifetime_seconds: Int = 900,
   lifetimes: Map<Text, Int> = Map(),  // in seconds, for balances whose tokens differ from that
-  grams: Map<Text, Text> = Map(),     // what each balance shows, if that isn't 1.50
-  next_token: Text? = none,           // if it isn't to be a made-up one
+  grams: Map<Text, Text> = Map(),  // what each balance shows, if that isn't 1.50
+  next_token: Text? = none,  // if it isn't to be a made-up one
+  confirm_after: Map<Text, Duration> = Map(),  // from a balance's challenge, if that isn't at once
   quirks: Map<Text, List<Quirk>> = Map(),
   heard: List<Text> = [],
   arrivals: List<Arrival> = [],  // one for each that's in `heard`
@@ -82,6 +83,10 @@ pub FakeLab is Peers {
   }
 }
 
+pub fn FakeLab.times_of(self, name: Str) -> List<MonotonicTime> {
+  @arrivals.filter(arrival => arrival.name == name).map(arrival => arrival.time)
+}
+
 // The time between the first two requests with this name, which have to have the same body.
 pub fn FakeLab.time_to_repeat(self, name: Str) -> Duration {
   [first, second, ..] =
@@ -110,11 +115,15 @@ fn FakeLab.serve(edit self, balance: Str, route: Str, request: PeerRequest) -> F
     return FakeResponse { body: "\{\"challenge\":\"c{serial}\"}" }
   }
 
+  is_pending = @confirm_after.get(balance) is some(delay)
+    and @times_of("{balance} challenge").last() is some(start)
+    and Clock.monotonic() < start + delay
   key = @handshake_key(balance, request.text_at("challenge"))
   edit handshake = @handshakes.get(key) else panic("pairing didn't begin at the first step")
   expect handshake == Handshake { challenge: request.text_at("challenge"), next: route }
   match route {
     "confirmation" => {
+      if is_pending { return FakeResponse { status: 202 } }
       handshake.next = "code"
       FakeResponse {}
     }

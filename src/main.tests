@@ -170,6 +170,44 @@ test "each deadline option shortens its own step, and no other" {
   })
 }
 
+test "a confirmation that's made 400ms before its deadline pairs the first time" {
+  Peers.confirm_after["B-1"] = 1600ms
+  with_tool(() => {
+    expect run_command("one --confirmation-deadline 2s").exit_code == 0
+    expect times_heard("B-1 challenge") == 1
+  })
+}
+
+test "there's one last poll 200ms before the confirmation's deadline" {
+  Peers.grams["A"] = "12.3450"
+  Peers.confirm_after = Map.of_pairs([("A", 1100ms), ("B", 1h)])
+  with_tool(() => {
+    run = run_command("--confirmation-deadline 1400ms --attempts 1 -", input: "A\nB\n")
+    expect run.exit_code == 1
+    expect run.stdout == """
+      A: paired, 12.3450 g
+      B: FAILED to pair at the confirmation step: the deadline was missed, and no attempts are left
+      1 weighed (1 paired, 0 reused), 1 failed
+
+      """
+    for balance in ["A", "B"] {
+      start = Peers.times_of("{balance} challenge")[0]
+      tenths = Peers.times_of("{balance} confirmation").map(poll => (poll - start).ms() / 100)
+      expect tenths == [0, 5, 10, 12]
+    }
+  })
+}
+
+test "a confirmation's deadline may be shorter than the time for a last poll" {
+  Peers.confirm_after["B-1"] = 1h
+  with_tool(() => {
+    expect run_command("GATEWAY_URL= --confirmation-deadline 150ms one")
+      == CommandResult { exit_code: 2, stderr: "pair-balances: GATEWAY_URL isn't set\n" }
+    expect run_command("--confirmation-deadline 150ms --attempts 1 one").exit_code == 1
+    expect Peers.heard == steps_of("B-1", 2)
+  })
+}
+
 test "a margin as long as the lifetime leaves no time to send the token" {
   with_tool(() => {
     expect run_command("one --margin 15m").stdout.lines()[0]
