@@ -96,6 +96,9 @@ Each request has a connection of its own, so over https its deadline includes a 
 401 and 403 are refusals, 404 is an unknown balance, and 408, 410 and 504 count as a missed deadline.
 Only 200 is success. Apart from a confirmation's 202, any other 2xx is an error, just as a 500 is.
 
+A pause between polls ends early 200ms before the confirmation's deadline, for one last poll. One that
+begins after that moment lasts until the deadline, and a reply after the deadline is late.
+
 A body over 64 KiB is too large, and the rest isn't waited for. Such an error is judged by its status
 and `Retry-After`, and such a 200 is a reply that couldn't be read. A body that stalls within the
 limit is a missed deadline.
@@ -162,8 +165,8 @@ Only tested:
   twice.
 - **Signals:** that one is noticed in time, doesn't cut off the writing, and ends the program. One
   that comes while the program is suspended can be noticed a request late.
-- **Timing:** the 500ms between asks, that a wait isn't longer than was asked, and that a step isn't
-  given up on early. One is, if its TLS handshake takes over 10s.
+- **Timing:** the 500ms between asks and between polls, the last poll, that a wait isn't longer than
+  was asked, and that a step isn't given up on early. One is, if its TLS handshake takes over 10s.
 - **What's sent and printed:** a name's spelling in a path, each request's body with its code, the
   wording, the totals, a record's time, the CSV and the exit codes.
 - **That a good balance gets weighed,** and which tokens are reused or dropped.

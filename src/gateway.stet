@@ -10,6 +10,7 @@ import ./timing { time_until }
 import ./token { Token }
 
 const poll_interval = 500ms
+const time_for_last_poll = 200ms
 const max_body = 64 << 10  // in bytes
 
 pub type Gateway { url: Url, api: web.Client, pub readonly busy_retries: Retries }
@@ -87,8 +88,13 @@ pub fn Gateway.await_confirmation(
 
   request = StepRequest { challenge: Text(challenge) }
   while @post(balance, :confirmation, request, due, may_be_pending: true).status == 202 {
-    _ = tasks.sleep(min(poll_interval, time_until(due)))
+    _ = tasks.sleep(pause_between_polls(time_until(due)))
   }
+}
+
+fn pause_between_polls(time_left: Duration) -> Duration {
+  if time_left <= time_for_last_poll { return time_left }
+  min(poll_interval, time_left - time_for_last_poll)
 }
 
 // Returns the balance's code.

@@ -449,14 +449,15 @@ test "tokens don't cross a network unencrypted" {
 }
 
 // A provider that ignores a request's time limit.
-data TardyHttp { delay: Duration, status: u16 }
+data TardyHttp { delay: Duration, status: u16, asked_at: List<MonotonicTime> = [] }
 
 TardyHttp is web.Http {
   forward send_listed, send_public, count_try, new_call, read, write, finish, close
   forward socket_headers, accept_socket, run_socket, receive, send_message, unsent_bytes
   forward wait_until_sent, close_socket, wait_to_retry
 
-  fn send(self, _url: Url, _via: web.Route, _request: web.Request) -> web.Http.send {
+  fn send(edit self, _url: Url, _via: web.Route, _request: web.Request) -> web.Http.send {
+    @asked_at.push(Clock.monotonic())
     _ = tasks.sleep(@delay)
     :ok(web.reply(@status, `{"challenge":"c1"}`))
   }
@@ -472,4 +473,33 @@ test "a reply that comes after the deadline is late, even if the HTTP client let
   with Http = TardyHttp { delay: 1001ms, status: each(200, 403, 500) } {
     expect gateway.request_challenge("B-1", due_in(1s)) fails :too_slow
   }
+}
+
+// In milliseconds.
+type Deadline = Int where 1 <= it <= 3000
+type Lag = Int where 0 <= it <= 600
+
+test "polls are 500ms apart but for the last, and go on until 200ms before the deadline" (
+  deadline: Deadline,
+  lag: Lag,
+) {
+  sim.set_max_delay(0ms)
+  gateway = at("http://127.0.0.1:80", busy_retries: 3)
+  var http = TardyHttp { delay: 1ms * lag, status: 202 }
+  due = due_in(1ms * deadline)
+  with Http = edit http {
+    expect gateway.await_confirmation("B-1", Challenge("c1"), due) fails :too_slow
+  }
+
+  last_call = due - 200ms
+  for at, poll in http.asked_at {
+    answered = poll + http.delay
+    if http.asked_at.get(at + 1) is some(next) {
+      expect answered < last_call and next == min(answered + 500ms, last_call)
+    } else {
+      expect answered >= last_call and Clock.monotonic() == max(answered, due)
+    }
+  }
+
+  expect not http.asked_at.is_empty()
 }

@@ -1,5 +1,6 @@
 import client
 import fake_net
+import sim
 import server/scenarios { Peers }
 import ./busy { Busy }
 import ./fake_lab { FakeLab, Quirk, policy, steps_of, with_gateway }
@@ -90,39 +91,21 @@ test "each attempt has a new code, of 32 hex digits" {
 type Span = Int where 0 <= it <= 3000
 type Lag = Int where 0 <= it <= 190
 
-// `lag` is how long the gateway takes over each poll. The network takes a few milliseconds more.
+// `lag` is how long the gateway takes over each poll. Closing its connection takes 2ms more.
 test "a confirmation pairs if it's made in time for a poll 200ms before the deadline" (
   confirmed: Span,
   to_spare: Span,
   lag: Lag,
 ) {
+  // The network's own delays would add an unknown amount to `lag`.
+  fake_net.Network.set_faults(fake_net.Faults { max_delay_ms: 0, slow_writes_per_1000: 0 })
+  sim.set_max_delay(0ms)
+
   Peers.confirm_after["B-1"] = 1ms * confirmed
   Peers.quirks["B-1 confirmation"] = List.filled(9, Quirk.late(1ms * lag))
-  confirmation = 1ms * (confirmed + lag + to_spare) + 205ms
+  confirmation = 1ms * (confirmed + lag + to_spare) + 202ms
   deadlines = Deadlines { ..policy.deadlines, confirmation }
   with_gateway(gateway => _ = pair(gateway, "B-1", Policy { ..policy, deadlines, max_attempts: 1 }))
-}
-
-test "polls are 500ms apart but for the last, and go on until 200ms before the deadline" (
-  deadline: Span,
-  lag: Lag,
-) {
-  Peers.confirm_after["B-1"] = 1h
-  Peers.quirks["B-1 confirmation"] = List.filled(9, Quirk.late(1ms * lag))
-  with_gateway(gateway => {
-    challenge = gateway.request_challenge("B-1", due_in(5s))
-    due = due_in(1ms * deadline + 5ms)
-    expect gateway.await_confirmation("B-1", challenge, due) fails :too_slow
-    expect due <= Clock.monotonic() <= due + 5ms
-
-    (polls, last_call) = (Peers.times_of("B-1 confirmation"), due - 200ms)
-    expect polls[polls.size - 1] + 1ms * lag >= last_call - 5ms
-    for at in 1..polls.size {
-      answered = polls[at - 1] + 1ms * lag
-      expect answered <= last_call
-      expect 0ms <= polls[at] - min(answered + 500ms, last_call) <= 5ms
-    }
-  })
 }
 
 // ## A busy gateway
