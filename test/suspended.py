@@ -72,12 +72,91 @@ def between_polls(lines, *options):
         assert "FAILED: the run was interrupted" in kill_after(1, gateway, process)[0]
 
 
-# Each is tried several times, since a program may notice the signal in time by luck.
-with ThreadPoolExecutor(16) as pool:
+BUSY = {"status": 503, "headers": "Retry-After: 1\r\n"}
+UNSTABLE = {"value": {"grams": "1", "stable": False}}
+
+# A run with every kind of request and reply: each request, its reply, and whether a pause follows.
+STORY = [
+    ("A challenge", BUSY, True),
+    ("A challenge", {}, False),
+    ("A confirmation", {"status": 410}, False),
+    ("A challenge", {}, False),
+    ("A confirmation", {"status": 202}, True),
+    ("A confirmation", {}, False),
+    ("A code", {}, False),
+    ("A token", {}, False),
+    ("A weighing", {}, False),
+    ("B challenge", {"status": 404}, False),
+    ("A weighing", BUSY, True),
+    ("A weighing", {"status": 401}, False),
+    ("A challenge", {}, False),
+]
+SETTLING = STORY[:8] + [("A weighing", UNSTABLE, True)] + STORY[8:]
+DEADLINE = 4
+
+
+# Suspends the program at the story's request `at`. It wakes to a "reply", to a missed "deadline", or
+# to the end of the "pause" that followed the reply.
+def at_request(story, at, wakes_to, lines, *options):
+    is_suspended = threading.Event()
+
+    def script(request):
+        position = len(request.server.arrivals) - 1
+        reply = story[position][1] if position <= at else {}
+        if position != at:
+            return request.reply(**reply)
+        if wakes_to == "pause":
+            request.reply(**reply)
+            time.sleep(0.1)
+        suspend(request.server.processes[0])
+        if wakes_to == "reply":
+            request.reply(**reply)
+        is_suspended.set()
+
+    with Gateway(script) as gateway:
+        deadline = [f"--{story[at][0].split()[1]}-deadline", f"{DEADLINE}s"]
+        process = start(gateway, lines, *options, *deadline)
+        assert is_suspended.wait(60)
+        assert gateway.heard() == [name for name, _, _ in story[: at + 1]], gateway.heard()
+        seconds = {"reply": 0.1, "deadline": DEADLINE + 0.1, "pause": 1.1}[wakes_to]
+        return kill_after(seconds, gateway, process)
+
+
+def in_round(at, wakes_to):
+    printed = at_request(STORY, at, wakes_to, "A\nB\n", "--rounds", "3", "--pause", "0s")
+    heading = "Round 1 of 3" if at <= 9 else "Round 2 of 3"
+    assert len(printed) == 4 and printed[0] == heading, (at, wakes_to, printed)
+
+
+def in_sample(at, wakes_to):
+    printed = at_request(SETTLING, at, wakes_to, "A\tS-1\nB\tS-2\nbad\nA\tS-3\nbad\n", "--samples")
+    label = "S-1" if at <= 9 else "S-2" if at == 10 else "S-3"
+    assert [record.split(",")[2] for record in printed] == [label], (at, wakes_to, printed)
+
+
+def awaiting_line(line):
+    with Gateway(lambda request: request.reply()) as gateway:
+        process = gateway.start("--samples", "-")
+        process.stdout.readline()
+        time.sleep(0.1)
+        suspend(process)
+        print(line, file=process.stdin, flush=True)
+        printed = kill_after(0.1, gateway, process)
+        assert printed == [], printed
+
+
+# Some are tried several times, since a program may notice the signal in time by luck.
+with ThreadPoolExecutor(32) as pool:
     checks = []
     for _ in range(4):
         checks.append(pool.submit(between_rounds))
         checks.append(pool.submit(between_polls, "A\n"))
         checks.append(pool.submit(between_polls, "A\tS-1\n", "--samples"))
+        checks.append(pool.submit(awaiting_line, "A\tS-1"))
+        checks.append(pool.submit(awaiting_line, "bad"))
+    for story, in_story in [(STORY, in_round), (SETTLING, in_sample)]:
+        for at, (_, _, has_pause) in enumerate(story):
+            for wakes_to in ["reply", "deadline"] + ["pause"] * has_pause:
+                checks.append(pool.submit(in_story, at, wakes_to))
     for check in checks:
         check.result()
