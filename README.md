@@ -31,7 +31,8 @@ list, option or GATEWAY_URL, and 3 if the report couldn't be written.
 At Ctrl-C or SIGTERM, it gives up what it's waiting for, sends nothing more, and prints the report of
 the round under way within two seconds, as long as its output is being read. Each balance keeps the
 weight or the reason that it has, and the rest read `FAILED: the run was interrupted`. Between rounds,
-or while the list is being read, it prints nothing more. Either way it ends by that signal.
+or while the list is being read, it prints nothing more. Either way it ends by that signal. All of
+this also holds for a run that's suspended and then killed, as by Ctrl-Z and `kill %1`.
 
 ## When the gateway is busy
 A reply is busy if its status is 429 or 503, and it has exactly one `Retry-After`, of 0 to 60 seconds
@@ -163,8 +164,8 @@ Only tested:
   at most 60s.
 - **Reading the list, the samples' lines and the options,** and weighing a name twice if it's listed
   twice.
-- **Signals:** that one is noticed in time, doesn't cut off the writing, and ends the program. One
-  that comes while the program is suspended can be noticed a request late.
+- **Signals:** that one is noticed in time, doesn't cut off the writing, and ends the program. A
+  request that was already connecting when the program was suspended may still go out.
 - **Timing:** the 500ms between asks and between polls, the last poll, that a wait isn't longer than
   was asked, and that a step isn't given up on early. One is, if its TLS handshake takes over 10s.
 - **What's sent and printed:** a name's spelling in a path, each request's body with its code, the

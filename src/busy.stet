@@ -3,7 +3,7 @@ import system { unquoted_line }
 import tasks
 import web
 import ./balances { BalanceId }
-import ./interruption { is_interrupted, notice_signals, was_interrupted }
+import ./interruption { is_interrupted, was_interrupted }
 import ./timing { due_in, time_until }
 
 const max_wait_seconds = 60
@@ -49,6 +49,5 @@ pub fn wait_out(balance: BalanceId, reply: Busy) -> Bool {
     if is_interrupted() { return false }
   }
 
-  notice_signals()
   not is_interrupted()
 }

@@ -280,6 +280,9 @@ fn send(
   // Nothing sleeps between the look at the clock and the request.
   claim before web.Client.send(_, _, sent) { ends_at(sent, due) }
   claim never uses tasks except [web.Client.send, is_interrupted]
+  claim before web.Client.send {
+    after is_interrupted returned _ { time_until(due) called }
+  }
 
   claim before web.Client.send(client, asked, sent) {
     identical(client, api) and asked == path and identical(sent.body, request.body)

@@ -9,12 +9,13 @@ import io
 import settings
 import sockets
 import tasks
+import unix
 import web
 import ./balances { BalanceId }
 import ./busy { Retries }
 import ./gateway { Gateway }
 import ./input { Input }
-import ./interruption { is_interrupted, was_interrupted }
+import ./interruption { PendingSignal, is_interrupted, was_interrupted }
 import ./pairing { Attempts, Deadlines, Policy, Session, was_paired }
 import ./report
 import ./requests { Requests }
@@ -27,6 +28,8 @@ import ./weighing
 // How long a signal leaves for the report, which only matters if output isn't being read. A log
 // line that nobody reads can block the program for about 7s, and the report has to outlast that.
 const grace_period = 10s
+
+const stop_signals: [unix.SignalKind] = [:int, :term]
 
 // The steps of pairing are only taken by `attempt`, whose claims put them in order.
 claim never uses Gateway.request_challenge except [pairing.attempt]
@@ -251,14 +254,17 @@ fn main() -> u8 {
 
   // The report gives each failure, so the HTTP client needn't log them too.
   with Http = client.new_pool(quiet: true) {
-    (exit_code, received) = sockets.until_signal(
-      [:int, :term],
-      grace_period,
-      () => match edit work {
-        :list(list) => weigh_and_report(lab, list, options)
-        :requests(requests) => weigh_and_record(lab, edit requests, options)
-      },
-    )
+    (exit_code, received) = sockets.until_signal(stop_signals, grace_period, () => {
+      sockets.receive_signals(stop_signals, signals => {
+        with PendingSignal = interruption.Queued { signals } {
+          match edit work {
+            :list(list) => weigh_and_report(lab, list, options)
+            :requests(requests) => weigh_and_record(lab, edit requests, options)
+          }
+        }
+      })
+    })
+
     if received is some(signal) { Signals.exit_with_signal(signal) }
     exit_code
   }

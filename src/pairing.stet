@@ -1,9 +1,9 @@
 // The pairing handshake, and the session that it ends with.
 import codec
 import system { unquoted_line }
-import tasks
 import ./balances { BalanceId }
 import ./gateway { Code, Gateway, Problem }
+import ./interruption { is_interrupted }
 import ./timing { due_in }
 import ./token { Token }
 
@@ -46,14 +46,7 @@ pub fn pair(gateway: Gateway, balance: BalanceId, policy: Policy) -> Session {
 
   for _ in 1..policy.max_attempts {
     return attempt(gateway, balance, policy) catch NotPaired { step, problem: :too_slow } {
-      // A program that's killed while it's suspended wakes to its missed deadline first, and only
-      // notices the signal at a wait. The next attempt then fails without sending anything.
-      if tasks.sleep(1ms) is :woke {
-        Log.line(
-          "{unquoted_line(balance)}: the {step} step missed its deadline, so pairing starts again"
-        )
-      }
-
+      announce(balance, "the {step} step missed its deadline, so pairing starts again")
       continue
     }
   }
@@ -134,9 +127,7 @@ fn attempt(gateway: Gateway, balance: BalanceId, policy: Policy) -> Session {
     fail NotPaired { step: :challenge, problem }
   }
 
-  Log.line(
-    "{unquoted_line(balance)}: confirm the pairing on its display within {deadlines.confirmation}"
-  )
+  announce(balance, "confirm the pairing on its display within {deadlines.confirmation}")
   gateway.await_confirmation(balance, challenge, due_in(deadlines.confirmation)) catch problem {
     fail NotPaired { step: :confirmation, problem }
   }
@@ -153,6 +144,11 @@ fn attempt(gateway: Gateway, balance: BalanceId, policy: Policy) -> Session {
 
   usable_until = asked_at + grant.lifetime - policy.safety_margin
   Session { balance, token: grant.token, usable_until }
+}
+
+// Once the run is interrupted, the next step fails without sending anything, so it isn't announced.
+fn announce(balance: BalanceId, next: LogLine) {
+  if not is_interrupted() { Log.line("{unquoted_line(balance)}: {next}") }
 }
 
 // A token's lifetime is counted from the request for it, since the reply may be slow to arrive.

@@ -2,7 +2,7 @@
 import io
 import tasks
 import web
-import ./interruption { is_interrupted, notice_signals, was_interrupted }
+import ./interruption { is_interrupted, was_interrupted }
 import ./pairing { Session, was_paired }
 import ./records
 import ./requests { Request, Requests }
@@ -63,7 +63,6 @@ pub fn answer_all(
         outcome = rounds.weigh_sample(lab, edit cache, sample.balance, settle_deadline)
         if outcome is not :weighed(_, _) { is_complete = false }
         print(records.of_sample(sample, outcome, Clock.now()))
-        notice_signals()
       }
       :bad(line_number) => {
         is_complete = false

@@ -2,7 +2,6 @@
 import tasks
 import ./busy { wait_out }
 import ./gateway { Gateway, Problem, Weighing }
-import ./interruption { notice_signals }
 import ./pairing { Session }
 import ./timing { due_in, time_until }
 
@@ -165,7 +164,6 @@ pub fn settle(
 
     // An interruption ends this wait, and then the next ask fails without sending anything.
     _ = tasks.sleep(min(settle_interval, time_until(end)))
-    notice_signals()
     if time_until(end) <= 0s {
       fail if session.usable_until <= end { NotWeighed.token_ran_out } else { NotWeighed.unsettled }
     }
