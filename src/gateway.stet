@@ -16,9 +16,6 @@ const max_body = 64 << 10  // in bytes
 pub type Gateway { url: Url, api: web.Client, pub readonly busy_retries: Retries }
   // A request's time limit doesn't cover the wait for its turn under a rate limit.
   claim @api.max_rate is none
-  claim never_shares_connections(@api)
-
-spec fn never_shares_connections(api: web.Client) -> Bool { api.network?.reuse is some(:never) }
 
 // Problems are printed, so none of them holds text from a reply, which might quote a token.
 pub type Problem =
@@ -39,10 +36,7 @@ pub fn at(url: Url, busy_retries: Retries) -> Gateway {
   sample = Token.seal("sample") else panic("a plain word is a valid token")
   site = web.site(url)
   _ = sample.as_bearer(url) catch _ { fail Unencrypted {} }
-
-  // On a connection that was kept alive, a close would lose the next request, and an extra reply
-  // would pass for that request's own.
-  Gateway { url, api: web.Client { site, network: web.Network { reuse: :never } }, busy_retries }
+  Gateway { url, api: web.Client { site }, busy_retries }
 }
 
 // ## The steps of pairing
@@ -275,8 +269,6 @@ fn send(
   due: MonotonicTime,
   may_be_pending: Bool = false,
 ) -> web.Response {
-  proved require never_shares_connections(api)
-
   // Nothing sleeps between the look at the clock and the request.
   claim before web.Client.send(_, _, sent) { ends_at(sent, due) }
   claim never uses tasks except [web.Client.send, is_interrupted]
@@ -285,7 +277,9 @@ fn send(
   }
 
   claim before web.Client.send(client, asked, sent) {
-    identical(client, api) and asked == path and identical(sent.body, request.body)
+    identical(client, web.Client { ..api, network: client.network })
+      and asked == path
+      and identical(sent.body, request.body)
   }
 
   claim if succeeds {
@@ -357,7 +351,9 @@ fn send(
     truncate_body: true,
   }
 
-  reply = api.send(path, call)
+  // On a connection that was kept alive, a close would lose this request, and an extra reply to an
+  // earlier one would pass for its own.
+  reply = web.Client { ..api, network: web.Network { reuse: :never } }.send(path, call)
   is_late = time_until(due) < 0s
 
   // An interruption can look like any other failure, but it doesn't undo a reply that came in time.
