@@ -1,11 +1,9 @@
 # Notes
 
 ## Open questions
-- **Should a busy wait count against a pairing step's deadline?** The ticket only gives a weighing
-  its deadline again, so here it counts, and rule 2 holds. A wait that outlasts the deadline is
-  served in full, and then pairing starts again, which uses an attempt and begins new counts of
-  retries. So by default, a wait of 5s or more at the challenge or token step costs an attempt, and
-  at the token step another confirmation too.
+- **Is a body too large as soon as it announces more than 64 KiB?** Here it's only too large once that
+  much has arrived. So a 500 that announces 20 MiB, and stalls or trickles within its first 64 KiB, is
+  a missed deadline, and pairing starts again.
 
 ## Rules that must always hold
 1. A token is never sent after its expiry less the safety margin, on the client's monotonic clock.
@@ -32,8 +30,7 @@
   list or in a round. A request is never repeated for a lost connection.
 - A reply that's read after its deadline is a missed deadline, whatever it says, even if it's busy.
 - An error's status and `Retry-After` count even if its body is cut off.
-- A body is too large once more than 64 KiB of it has arrived, whatever length it announces. A
-  confirmation's 202 with such a body is a reply that couldn't be read, as a 200 is.
+- A confirmation's 202 whose body is too large is a reply that couldn't be read, as such a 200 is.
 - A busy reply that fails its request starts no wait, so the next request is sent at once.
 - A request whose reply is still arriving at Ctrl-C or SIGTERM is interrupted, whatever its status.
 - An interrupted run waits 10s for output that nobody is reading, and then loses what's unwritten. A

@@ -50,7 +50,7 @@ steps' deadlines. A weighing has its whole deadline again, but its token is stil
 margin. With `--samples`, a weighing fails at once if its retry would start after the settle deadline.
 
 ## Weighing samples
-    out/pair-balances --samples - | tee records.csv
+    out/pair-balances --samples - | tee -i records.csv
 
 Type or scan a balance's name, a tab and the sample's label, which is any text without a control
 character. Blanks around each part, blank lines and comments are ignored. Requests are answered one
@@ -80,7 +80,7 @@ written, nothing more is sent, and it's 3. `--pause` has no effect.
 
 At Ctrl-C or SIGTERM, the request under way gets its record, which reads `FAILED: the run was
 interrupted` unless it has a weight or a reason already. Later lines get none, and the program ends
-by that signal.
+by that signal. Without `-i`, Ctrl-C would end `tee` too, and that last record would be lost.
 
 ## The gateway's API
 Each path begins with `/balances/NAME`. GATEWAY_URL has to be https, unless it's on this machine.
@@ -163,7 +163,7 @@ Only tested:
   64 KiB, and the weight and the lifetime in them. It's proved that only a 429 or a 503 is busy, for
   at most 60s.
 - **Reading the list, the samples' lines and the options,** and weighing a name twice if it's listed
-  twice.
+  twice. That includes rule 10, that a request is one whole line, even if its file is saved over.
 - **Signals:** that one is noticed in time, doesn't cut off the writing, and ends the program. A
   request that was already connecting when the program was suspended may still go out.
 - **Timing:** the 500ms between asks and between polls, the last poll, that a wait isn't longer than
@@ -174,5 +174,5 @@ Only tested:
 
 The tests use a scripted gateway, a plain model that predicts every request and result, injected
 faults, and real sockets over http and https. Memory was measured by hand, and stayed under 4 MB over
-60,000 samples, 30,000 different balances and 3 million bad requests. The program has never been run
-against a real gateway.
+60,000 samples, 30,000 different balances and 3 million bad requests from a pipe. A plain file of
+500 MB took about 500 MB. The program has never been run against a real gateway.
