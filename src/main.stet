@@ -170,6 +170,8 @@ fn read_list(file: cli.FileOrDash) -> List<BalanceId> {
 type Work = list(List<BalanceId>) | requests(Requests)
 
 fn open_work(options: Options) -> Work {
+  claim if succeeds { (result is :requests(_)) == options.samples }
+
   if not options.samples { return :list(read_list(options.list)) }
   :requests(Requests.open(options.list.path()) catch e { fail CannotStart { reason: "{e}" } })
 }
@@ -227,6 +229,8 @@ fn weigh_and_report(lab: Lab, list: [BalanceId], options: Options) -> u8 {
 
 // Returns the exit code.
 fn weigh_and_record(lab: Lab, edit requests: Requests, options: Options) -> u8 {
+  claim before weighing.settle(_, _, _, given) { given == options.settle_deadline }
+
   is_complete = samples.answer_all(
     lab,
     edit requests,
