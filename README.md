@@ -108,7 +108,7 @@ A weight whose text contains the token that was sent for it fails, as a reply th
 Only that one token is looked for, so another balance's, or an earlier one, would still be printed.
 
 ## What's proved and what's tested
-The numbers are those of the rules in NOTES.md. Items 1 to 5 and 9 cover samples as well as rounds.
+Items 1 to 5 and 9 cover samples as well as rounds.
 The deadlines, the margin and the limits in them are proved to be the ones in your options.
 
 Proved:
@@ -157,13 +157,13 @@ Only tested:
   stable weight, is only tested. So is pairing again when a cached token is refused or runs out.
 - **The HTTP client.** The proofs cover what it's asked to do, and what's done with its answers. It's
   asked to keep to its time limit, to send a token once, to follow no redirect, and to open a new
-  connection for each request, so that no reply can pass for another's (rule 11). That it obeys, and
+  connection for each request, so that no reply can pass for another's. That it obeys, and
   logs no token, is only tested.
 - **Reading replies:** which are busy, how long they ask to wait, what each error means, the limit of
   64 KiB, and the weight and the lifetime in them. It's proved that only a 429 or a 503 is busy, for
   at most 60s.
 - **Reading the list, the samples' lines and the options,** and weighing a name twice if it's listed
-  twice. That includes rule 10, that a request is one whole line, even if its file is saved over.
+  twice. That includes that a request is one whole line, even if its file is saved over.
 - **Signals:** that one is noticed in time, doesn't cut off the writing, and ends the program. A
   request that was already connecting when the program was suspended may still go out.
 - **Timing:** the 500ms between asks and between polls, the last poll, that a wait isn't longer than
