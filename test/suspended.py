@@ -46,7 +46,7 @@ def start(gateway, lines, *options):
 
 
 def between_rounds():
-    with Gateway(lambda request: request.reply()) as gateway:
+    with Gateway() as gateway:
         process = start(gateway, "A\nB\n", "--rounds", "2", "--pause", "2s")
         report = [process.stdout.readline() for _ in range(4)]
         assert report[-1] == "2 weighed (2 paired, 0 reused), 0 failed\n", report
@@ -73,7 +73,7 @@ def between_polls(lines, *options):
 
 
 BUSY = {"status": 503, "headers": "Retry-After: 1\r\n"}
-UNSTABLE = {"value": {"grams": "1", "stable": False}}
+UNSTABLE = {"stable": False}
 
 # A run with every kind of request and reply: each request, its reply, and whether a pause follows.
 STORY = [
@@ -135,7 +135,7 @@ def in_sample(at, wakes_to):
 
 
 def awaiting_line(line):
-    with Gateway(lambda request: request.reply()) as gateway:
+    with Gateway() as gateway:
         process = gateway.start("--samples", "-")
         process.stdout.readline()
         time.sleep(0.1)
