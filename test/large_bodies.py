@@ -1,8 +1,29 @@
 #!/usr/bin/env python3
-# Runs the built program against a gateway whose errors have huge, slow bodies.
+# Runs the built program against a gateway whose bodies are too large, or slow.
 import time
 
 from scripted import Gateway
+
+MAX_BODY = 64 << 10
+
+
+def pads_replies(request):
+    if request.name in ["A confirmation", "B weighing"]:
+        request.reply(size=MAX_BODY + 1)
+    elif (request.name, request.count) == ("C weighing", 1):
+        request.reply(503, "Retry-After: 0\r\n", size=MAX_BODY + 1)
+    else:
+        request.reply()
+
+
+# A body that's too large spoils a good reply, even if its start could be read, but not a busy one.
+with Gateway(pads_replies) as gateway:
+    _, lines = gateway.run("-", input="A\nB\nC\n")
+    assert lines[:3] == [
+        "A: FAILED to pair at the confirmation step: the gateway's reply couldn't be read",
+        "B: FAILED to weigh (paired): the gateway's reply couldn't be read",
+        "C: paired, 12.3450 g",
+    ], lines
 
 
 # The body has 20 MiB, and arrives at 1 MiB a second.
@@ -50,7 +71,7 @@ with Gateway(refuses_and_is_busy) as gateway:
 
 def stalls_within_limit(request):
     head = f"HTTP/1.1 500 Error\r\nContent-Length: {20 << 20}\r\n\r\n"
-    request.wfile.write(head.encode() + b" " * (64 << 10))
+    request.wfile.write(head.encode() + b" " * MAX_BODY)
 
 
 with Gateway(stalls_within_limit) as gateway:

@@ -91,19 +91,6 @@ class Gateway(http.server.BaseHTTPRequestHandler):
         pass
 
 
-def run(balances, *options):
-    result = subprocess.run(
-        [os.environ["PROGRAM"], *options, "-"],
-        input="\n".join(balances),
-        env={**os.environ, "GATEWAY_URL": f"http://127.0.0.1:{server.server_port}"},
-        capture_output=True,
-        text=True,
-        timeout=120,
-    )
-    assert "s3cret" not in result.stdout + result.stderr
-    return result
-
-
 # Returns once the program is waiting for the balance "stuck".
 def start_until_stuck(balances, *options):
     heard.clear()
@@ -179,55 +166,6 @@ signal.signal(signal.SIGINT, signal.default_int_handler)
 
 server = http.server.ThreadingHTTPServer(("127.0.0.1", int(os.environ["PORT"])), Gateway)
 threading.Thread(target=server.serve_forever, daemon=True).start()
-
-result = run(["slow", "waiting", "wrong", "slow"], "--code-deadline", "2s")
-assert result.returncode == 1, result
-assert result.stdout.splitlines() == [
-    "slow: paired, 12.3450 g",
-    "waiting: paired, 12.3450 g (unstable)",
-    "wrong: FAILED to pair at the code step: the code was rejected",
-    "slow: token reused, 12.3450 g",
-    "3 weighed (2 paired, 1 reused), 1 failed",
-], result
-assert heard["slow"] == STEPS[:3] + STEPS + ["weighing", "weighing"], heard
-assert heard["wrong"] == STEPS[:3], heard
-
-# A weighing isn't repeated when its connection drops.
-result = run(["dropped"])
-assert result.returncode == 1, result
-assert result.stdout.startswith(
-    "dropped: FAILED to weigh (paired): the connection to the gateway was lost\n"
-), result
-assert heard["dropped"] == STEPS + ["weighing"], heard
-
-# A body that's too large spoils a good reply, even if its start could be read, but not a busy one.
-result = run(["verbose", "padded", "swamped"])
-assert result.stdout.splitlines()[:3] == [
-    "verbose: FAILED to pair at the confirmation step: the gateway's reply couldn't be read",
-    "padded: FAILED to weigh (paired): the gateway's reply couldn't be read",
-    "swamped: paired, 12.3450 g",
-], result
-
-# The default cache holds 256 tokens.
-connections.clear()
-result = run([f"B-{n}" for n in range(2000)], "--rounds", "2", "--pause", "0s")
-assert result.returncode == 0, result.stdout[-500:]
-assert result.stdout.endswith("2000 weighed (1744 paired, 256 reused), 0 failed\n")
-
-# Each of those 4000 weighings, and each step of those 3744 pairings, had a connection of its own.
-assert len(connections) == 4000 + 4 * 3744, len(connections)
-
-# No code came twice, even from different runs of the program.
-assert len(set(codes)) == len(codes) > 2000
-
-# A busy request comes back after its wait, on the real clock. A code is sent again as it was.
-result = run(["busy"], "--busy-retries", "1", "--attempts", "1")
-assert result.stdout.startswith(
-    "busy: FAILED to weigh (paired): the gateway responded with status 503\n"
-), result
-assert result.stderr.count("busy: the gateway is busy, so waiting 1s\n") == 2, result
-assert heard["busy"] == STEPS[:3] + STEPS[2:] + ["weighing", "weighing"], heard
-assert busy_times[1] - busy_times[0] >= 1 and codes[-1] == codes[-2], (busy_times, codes[-2:])
 
 # A long list is reported within two seconds of a signal.
 others = [f"C-{n}" for n in range(100_000)]
@@ -322,9 +260,3 @@ with open("requests", "w") as pipe:
     print("B-1\tS-1", file=pipe, flush=True)
     assert next_record(process).endswith("Z,B-1,S-1,12.3450,paired\n")
 assert process.wait(60) == 0
-
-server.shutdown()
-server.server_close()
-result = run(["B-1"])
-assert result.returncode == 1, result
-assert "at the challenge step: the gateway couldn't be reached" in result.stdout, result

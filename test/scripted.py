@@ -4,6 +4,7 @@ import contextlib
 import json
 import os
 import signal
+import socket
 import socketserver
 import ssl
 import subprocess
@@ -57,6 +58,13 @@ class Request(socketserver.StreamRequestHandler):
         head = f"HTTP/1.1 {status} Status\r\n{headers}Content-Length: {len(body)}\r\n\r\n"
         self.wfile.write((head + body).encode())
 
+    # Says nothing until the program hangs up.
+    def stall(self):
+        self.rfile.read()
+
+    def hang_up(self):
+        self.connection.shutdown(socket.SHUT_RDWR)
+
 
 # `script` answers each request. For https, `handshake` takes the gateway and a new connection, and
 # returns the secured one. Leaving a `with` block waits until every connection has been dealt with.
@@ -65,7 +73,8 @@ class Gateway(socketserver.ThreadingTCPServer):
         super().__init__(("127.0.0.1", 0), Request)
         self.script, self.handshake = script, handshake
         self.url = f"{'https' if handshake else 'http'}://127.0.0.1:{self.server_address[1]}"
-        self.arrivals, self.counts, self.processes = [], collections.Counter(), []
+        self.arrivals, self.counts = [], collections.Counter()
+        self.clients, self.processes = [], []  # `clients` has an address for each connection
         threading.Thread(target=self.serve_forever, args=[0.05], daemon=True).start()
 
     def __exit__(self, *_):
@@ -76,6 +85,7 @@ class Gateway(socketserver.ThreadingTCPServer):
 
     # The program breaks off a reply or a handshake that it has given up on, or doesn't trust.
     def finish_request(self, connection, address):
+        self.clients.append(address)
         with contextlib.suppress(ConnectionError, ssl.SSLError):
             if self.handshake:
                 with self.handshake(self, connection) as secured:
@@ -89,6 +99,9 @@ class Gateway(socketserver.ThreadingTCPServer):
     def times_of(self, name):
         return [arrival.time for arrival in self.arrivals if arrival.name == name]
 
+    def codes(self):
+        return [arrival.body["code"] for arrival in self.arrivals if arrival.name.endswith(" code")]
+
     def start(self, *arguments, stdin=subprocess.PIPE, env={}):
         process = subprocess.Popen(
             [os.environ["PROGRAM"], *arguments],
@@ -101,11 +114,12 @@ class Gateway(socketserver.ThreadingTCPServer):
         self.processes.append(process)
         return process
 
-    # Returns the exit code and the lines that were printed.
+    # Returns the exit code and the lines that were printed, and keeps standard error's in `logged`.
     def run(self, *arguments, input=None, **options):
         process = self.start(*arguments, **options)
         stdout, stderr = process.communicate(input, timeout=120)
         assert "s3cret" not in stdout + stderr
+        self.logged = stderr.splitlines()
         return process.returncode, stdout.splitlines()
 
 
