@@ -102,13 +102,13 @@ class Gateway(socketserver.ThreadingTCPServer):
     def codes(self):
         return [arrival.body["code"] for arrival in self.arrivals if arrival.name.endswith(" code")]
 
-    def start(self, *arguments, stdin=subprocess.PIPE, env={}):
+    def start(self, *arguments, stdin=subprocess.PIPE, stderr=subprocess.PIPE, env={}):
         process = subprocess.Popen(
             [os.environ["PROGRAM"], *arguments],
             env={**os.environ, "GATEWAY_URL": self.url, **env},
             stdin=stdin,
             stdout=subprocess.PIPE,
-            stderr=subprocess.PIPE,
+            stderr=stderr,
             text=True,
         )
         self.processes.append(process)

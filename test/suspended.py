@@ -1,5 +1,5 @@
 #!/usr/bin/env python3
-# Suspends the built program and then kills it, as Ctrl-Z and `kill %1` do.
+# Suspends the built program as Ctrl-Z does, and then kills it as `kill %1` does, or resumes it.
 import contextlib
 import os
 import signal
@@ -7,7 +7,9 @@ import threading
 import time
 from concurrent.futures import ThreadPoolExecutor
 
-from scripted import Gateway
+from scripted import Gateway, steps_of
+
+INTERRUPTED = "FAILED: the run was interrupted"
 
 
 def suspend(process):
@@ -69,7 +71,7 @@ def between_polls(lines, *options):
         assert is_pending.wait(60)
         time.sleep(0.1)
         suspend(process)
-        assert "FAILED: the run was interrupted" in kill_after(1, gateway, process)[0]
+        assert INTERRUPTED in kill_after(1, gateway, process)[0]
 
 
 BUSY = {"status": 503, "headers": "Retry-After: 1\r\n"}
@@ -91,7 +93,7 @@ STORY = [
     ("A weighing", {"status": 401}, False),
     ("A challenge", {}, False),
 ]
-SETTLING = STORY[:8] + [("A weighing", UNSTABLE, True)] + STORY[8:]
+SETTLING = STORY[:8] + [("A weighing", BUSY, True), ("A weighing", UNSTABLE, True)] + STORY[8:]
 DEADLINE = 4
 
 
@@ -122,16 +124,23 @@ def at_request(story, at, wakes_to, lines, *options):
         return kill_after(seconds, gateway, process)
 
 
+# A reply that the program wakes to may or may not count, since it races with the signal.
 def in_round(at, wakes_to):
     printed = at_request(STORY, at, wakes_to, "A\nB\n", "--rounds", "3", "--pause", "0s")
     heading = "Round 1 of 3" if at <= 9 else "Round 2 of 3"
     assert len(printed) == 4 and printed[0] == heading, (at, wakes_to, printed)
+    if wakes_to != "reply":
+        result, weighed = ("paired, 12.3450 g", 1) if at == 9 else (INTERRUPTED, 0)
+        totals = f"{weighed} weighed ({weighed} paired, 0 reused), {2 - weighed} failed"
+        assert printed[1:] == [f"A: {result}", f"B: {INTERRUPTED}", totals], (at, wakes_to, printed)
 
 
 def in_sample(at, wakes_to):
     printed = at_request(SETTLING, at, wakes_to, "A\tS-1\nB\tS-2\nbad\nA\tS-3\nbad\n", "--samples")
-    label = "S-1" if at <= 9 else "S-2" if at == 10 else "S-3"
-    assert [record.split(",")[2] for record in printed] == [label], (at, wakes_to, printed)
+    sample = "A,S-1" if at <= 10 else "B,S-2" if at == 11 else "A,S-3"
+    assert len(printed) == 1 and f",{sample}," in printed[0], (at, wakes_to, printed)
+    if wakes_to != "reply":
+        assert printed == [f",{sample},,{INTERRUPTED}"], (at, wakes_to, printed)
 
 
 def awaiting_line(line):
@@ -145,9 +154,30 @@ def awaiting_line(line):
         assert printed == [], printed
 
 
+# After `fg`, a retry that the settle deadline has overtaken isn't sent.
+def resumed_after_settle_deadline():
+    def script(request):
+        request.reply(**(BUSY if request.route == "weighing" else {}))
+
+    with Gateway(script) as gateway:
+        process = gateway.start("--samples", "--settle-deadline", "2s", "-")
+        process.stdout.readline()
+        print("A\tS-1", file=process.stdin, flush=True)
+        assert "A: the gateway is busy, so waiting 1s\n" in process.stderr  # This reads up to it.
+        suspend(process)
+        time.sleep(2.5)
+        process.send_signal(signal.SIGCONT)
+        record = process.stdout.readline()
+        reason = "the gateway responded with status 503"
+        assert record == f",A,S-1,,FAILED to weigh (paired): {reason}\n", record
+        assert gateway.heard() == steps_of("A") + ["A weighing"], gateway.heard()
+        process.send_signal(signal.SIGINT)
+        assert process.wait(2) == -signal.SIGINT and process.stdout.read() == ""
+
+
 # Some are tried several times, since a program may notice the signal in time by luck.
 with ThreadPoolExecutor(32) as pool:
-    checks = []
+    checks = [pool.submit(resumed_after_settle_deadline)]
     for _ in range(4):
         checks.append(pool.submit(between_rounds))
         checks.append(pool.submit(between_polls, "A\n"))
