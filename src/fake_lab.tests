@@ -34,7 +34,7 @@ data Handshake { challenge: Text, next: Text }
 pub data Arrival { name: Text, body: Text, time: MonotonicTime }
 pub data Issued { balance: Text, expires: MonotonicTime }
 
-// `quirks` and `heard` name a request by its balance and its route, as in "B-1 code".
+// `quirks` and `arrivals` name a request by its balance and its route, as in "B-1 code".
 pub shared data FakeLab {
   margin: Duration = policy.safety_margin,  // the client's
   lifetime_seconds: Int = 900,
@@ -43,8 +43,7 @@ pub shared data FakeLab {
   next_token: Text? = none,  // if it isn't to be a made-up one
   confirm_after: Map<Text, Duration> = Map(),  // from a balance's challenge, if that isn't at once
   quirks: Map<Text, List<Quirk>> = Map(),
-  heard: List<Text> = [],
-  arrivals: List<Arrival> = [],  // one for each that's in `heard`
+  arrivals: List<Arrival> = [],
   max_replies: Int? = none,      // it says nothing once it has heard more requests than this
   has_stragglers: Bool = false,  // a request may be held up until a later pairing has begun
   handshakes: Map<Text, Handshake> = Map(),
@@ -56,10 +55,9 @@ pub FakeLab is Peers {
   fn respond(edit self, request: PeerRequest) -> FakeResponse {
     [_, "balances", balance, route] = request.route else panic("there's no such route")
     name = "{balance} {route}"
-    @heard.push(name)
     @arrivals.push(Arrival { name, body: request.body, time: Clock.monotonic() })
     if route == "weighing" { @check_token(balance, request) }
-    if @max_replies is some(most) and @heard.size > most {
+    if @max_replies is some(most) and @arrivals.size > most {
       return FakeResponse { delay_ms: 1h.ms() }
     }
 
@@ -83,6 +81,11 @@ pub FakeLab is Peers {
   }
 }
 
+// The name of each request so far, in order.
+pub fn FakeLab.heard(self) -> List<Text> { @arrivals.map(arrival => arrival.name) }
+
+pub fn FakeLab.count_of(self, name: Str) -> Int { @arrivals.count(arrival => arrival.name == name) }
+
 pub fn FakeLab.times_of(self, name: Str) -> List<MonotonicTime> {
   @arrivals.filter(arrival => arrival.name == name).map(arrival => arrival.time)
 }
@@ -103,7 +106,7 @@ fn FakeLab.check_token(self, balance: Str, request: PeerRequest) {
 }
 
 fn FakeLab.serve(edit self, balance: Str, route: Str, request: PeerRequest) -> FakeResponse {
-  serial = @heard.size
+  serial = @arrivals.size
   if route == "weighing" { return weighing_of(@grams.get(balance) else "1.50") }
 
   if route == "challenge" {
@@ -159,15 +162,16 @@ pub fn steps_of(balance: Str, count: Int = 4) -> List<Text> {
   routes[..count].map(route => "{balance} {route}")
 }
 
-// Runs `story` against Peers, on simulated sockets, both with a gateway that keeps its connections
-// alive and with one that doesn't. `dials` scripts each attempt to connect, so with those there's a
-// new connection for every request.
+// Runs `story` against Peers, on simulated sockets. It's run once with a gateway that closes each
+// connection after its reply, and once with one that leaves it open, which must make no difference.
+// Every request has a connection of its own, and `dials` scripts those attempts to connect, in
+// order.
 pub fn with_gateway<R: Owned>(
   story: concurrent fn(Gateway) -> R,
   dials: List<fake_net.ConnectOutcome> = [],
   busy_retries: Int = 3,
 ) -> R {
-  keeps_alive = dials.is_empty() and each(false, true)
+  keeps_alive = each(false, true)
   run = with_peers(
     24h,
     [test_peers.Server { port: 80, dials }],

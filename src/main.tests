@@ -85,7 +85,7 @@ test "whatever fails, each balance is reported and no token is shown" {
         expect ["B-1: ", "B-2: ", "B-3: "].all(start => run.stdout.count(start) == 2)
         expect (run.exit_code == 1) == run.stdout.contains("FAILED")
       }
-      2 => expect run.stderr.starts_with(`pair-balances: "three": `) and Peers.heard.is_empty()
+      2 => expect run.stderr.starts_with(`pair-balances: "three": `) and Peers.arrivals.is_empty()
       3 => expect run.stderr.contains("the report was lost")
       else => expect run.exit_code is 137 | 143  // The simulation sent SIGKILL or SIGTERM.
     }
@@ -139,7 +139,7 @@ test "a 2xx that doesn't mean done fails its balance" {
 
       """
     expect run.exit_code == 1
-    expect Peers.heard == steps_of("A", 2) + steps_of("B") + steps_of("C") + ["C weighing"]
+    expect Peers.heard() == steps_of("A", 2) + steps_of("B") + steps_of("C") + ["C weighing"]
   })
 }
 
@@ -174,7 +174,7 @@ test "a confirmation that's made 400ms before its deadline pairs the first time"
   Peers.confirm_after["B-1"] = 1600ms
   with_tool(() => {
     expect run_command("one --confirmation-deadline 2s").exit_code == 0
-    expect times_heard("B-1 challenge") == 1
+    expect Peers.count_of("B-1 challenge") == 1
   })
 }
 
@@ -204,7 +204,7 @@ test "a confirmation's deadline may be shorter than the time for a last poll" {
     expect run_command("GATEWAY_URL= --confirmation-deadline 150ms one")
       == CommandResult { exit_code: 2, stderr: "pair-balances: GATEWAY_URL isn't set\n" }
     expect run_command("--confirmation-deadline 150ms --attempts 1 one").exit_code == 1
-    expect Peers.heard == steps_of("B-1", 2)
+    expect Peers.heard() == steps_of("B-1", 2)
   })
 }
 
@@ -212,7 +212,7 @@ test "a margin as long as the lifetime leaves no time to send the token" {
   with_tool(() => {
     expect run_command("one --margin 15m").stdout.lines()[0]
       == "B-1: FAILED to weigh (paired): the token came within the safety margin of its expiry"
-    expect Peers.heard == steps_of("B-1")
+    expect Peers.heard() == steps_of("B-1")
   })
 }
 
@@ -243,7 +243,7 @@ test "a bad list, setting or option stops it before any pairing" {
   with_tool(() => {
     run = run_command(arguments, input: input)
     expect run.exit_code == 2 and run.stdout == "" and run.stderr.contains(message)
-    expect Peers.heard.is_empty()
+    expect Peers.arrivals.is_empty()
   })
 }
 
@@ -281,10 +281,10 @@ table Stop | signal: unix.SignalKind | exit_code: Int {
 // more. Returns all that it printed.
 fn interrupt(process: HostProcess, stop: Stop, is_time: fn() -> Bool) -> Text {
   expect becomes_true(1h, is_time)
-  (heard, logged) = (Peers.heard, process.stderr())
+  (heard, logged) = (Peers.heard(), process.stderr())
   process.signal(stop.signal)
   expect process.wait_for_exit(2s) == stop.exit_code
-  expect Peers.heard == heard and process.stderr() == logged
+  expect Peers.heard() == heard and process.stderr() == logged
   process.stdout()
 }
 
@@ -293,7 +293,7 @@ test "Ctrl-C while a confirmation is awaited keeps the weights so far" {
   Peers.quirks["C confirmation"] = List.filled(400, Quirk.status(202))
   with_tool(() => {
     process = start_command("-", piped_input: "A\nB\nC\nD\n".bytes)
-    expect interrupt(process, :ctrl_c, () => Peers.heard.has("C confirmation")) == """
+    expect interrupt(process, :ctrl_c, () => Peers.heard().has("C confirmation")) == """
       A: paired, 12.3450 g
       B: paired, 12.3450 g
       C: FAILED: the run was interrupted
@@ -301,7 +301,7 @@ test "Ctrl-C while a confirmation is awaited keeps the weights so far" {
       2 weighed (2 paired, 0 reused), 2 failed
 
       """
-    expect not Peers.heard.has("D challenge")
+    expect not Peers.heard().has("D challenge")
   })
 }
 
@@ -376,16 +376,16 @@ test "whichever request is interrupted, each balance keeps what the gateway had 
   with_tool(() => {
     process = start_command("- --rounds 3", piped_input: list.bytes)
     expect becomes_true(1m, () => process.stdout() != "")
-    (first_report, start) = (process.stdout(), Peers.heard.size)
+    (first_report, start) = (process.stdout(), Peers.arrivals.size)
 
     end = start + Int(moment) % fates.sum(fate => fate.requests)
     Peers.max_replies = end
     for at, fate in fates { Peers.quirks["B-{at} {fate.route}"] = [fate.quirk] }
-    printed = interrupt(process, stop, () => Peers.heard.size > end)
+    printed = interrupt(process, stop, () => Peers.arrivals.size > end)
 
     var lines = ""
     for at, fate in fates {
-      replies = Peers.heard[start..end].count(request => request.starts_with("B-{at} "))
+      replies = Peers.heard()[start..end].count(request => request.starts_with("B-{at} "))
       line = if replies == fate.requests {
         line_of(fate, at)
       } else {
@@ -418,8 +418,6 @@ fn without_times(records: Str) -> Text {
   copy text.trim_suffix("\n")
 }
 
-fn times_heard(request: Str) -> Int { Peers.heard.count(heard => heard == request) }
-
 test "each request is answered before the next is sent, and a balance is only paired once" {
   Peers.grams["B"] = "12.3450"
   Peers.quirks["A weighing"] = [
@@ -445,7 +443,7 @@ test "each request is answered before the next is sent, and a balance is only pa
           "TIME,B,\"Salt, \"\"dry\"\"\",12.3450,paired\n",
           "TIME,A,2027/014,-0.5000,token reused\n",
         ].join("")
-    expect times_heard("A challenge") == 1 and times_heard("B challenge") == 1
+    expect Peers.count_of("A challenge") == 1 and Peers.count_of("B challenge") == 1
   })
 }
 
@@ -468,7 +466,7 @@ test "a request that's bad, or fails to pair or to settle, has its record and th
       TIME,B,S-4,12.3450,token reused
 
       """
-    expect Peers.heard
+    expect Peers.heard()
       == List<Text>.filled(3, "X challenge") + steps_of("B") + List<Text>.filled(4, "B weighing")
   })
 }
@@ -482,7 +480,7 @@ test "a cached token that reaches its margin while settling is replaced" {
     expect run.exit_code == 0
     expect without_times(run.stdout)
       == "{header}TIME,A,S-1,1.0000,paired\nTIME,A,S-2,2.0000,paired\n"
-    expect Peers.heard
+    expect Peers.heard()
       == steps_of("A") + List<Text>.filled(3, "A weighing") + steps_of("A") + ["A weighing"]
   })
 }
@@ -507,7 +505,7 @@ test "settling has 10s by default, and --pause has no effect" {
     expect without_times(process.stdout())
       == header
         + ",A,S-1,,FAILED to weigh (paired): the weight didn't settle\nTIME,A,S-2,1.50,token reused\n"
-    expect times_heard("A weighing") == 21
+    expect Peers.count_of("A weighing") == 21
   })
 }
 
@@ -517,7 +515,7 @@ test "with no requests it prints the header and succeeds, and a bad one alone fa
       == CommandResult { exit_code: 0, stdout: header }
     expect run_command("--samples -", input: "A")
       == CommandResult { exit_code: 1, stdout: "{header},,,,FAILED: line 1 isn't a request\n" }
-    expect Peers.heard.is_empty()
+    expect Peers.arrivals.is_empty()
   })
 }
 
@@ -567,7 +565,7 @@ test "once the header or a record can't be written, nothing more is sent, and it
     process.close_output()
     process.type_text("A\tS-1\nB\tS-2\n")
     expect process.wait_for_exit(1m) == 3
-    expect Peers.heard == if has_header { steps_of("A") + ["A weighing"] } else { [] }
+    expect Peers.heard() == if has_header { steps_of("A") + ["A weighing"] } else { [] }
   })
 }
 
@@ -577,9 +575,9 @@ test "Ctrl-C while a weight is settling gives that request its record, and later
   with_tool(() => {
     process = start_command("--samples -")
     process.type_text("A\tS-1\nB\tS-2\nC\tS-3\n")
-    expect without_times(interrupt(process, :ctrl_c, () => times_heard("B weighing") == 2))
+    expect without_times(interrupt(process, :ctrl_c, () => Peers.count_of("B weighing") == 2))
       == "{header}TIME,A,S-1,12.3450,paired\n,B,S-2,,FAILED: the run was interrupted\n"
-    expect not Peers.heard.has("C challenge")
+    expect not Peers.heard().has("C challenge")
   })
 }
 
@@ -615,7 +613,7 @@ test "whichever call to the gateway is interrupted, each request that began has 
   with_tool(() => {
     process = start_command("--samples -")
     process.type_text("A\tS-1\nbad\nB\tS-3\nA\tS-4\nbad\nC\tS-6\n")
-    expect without_times(interrupt(process, stop, () => Peers.heard.size > replies))
+    expect without_times(interrupt(process, stop, () => Peers.arrivals.size > replies))
       == "{expected},{under_way},,FAILED: the run was interrupted\n"
   })
 }
@@ -663,7 +661,7 @@ fn expect_first_batch(balance: Str, count: Int, rewritten: Str) {
   with_tool(() => {
     write_file("q", batch(balance, 1001, count))
     process = start_command("--samples q")
-    expect becomes_true(1s, () => Peers.heard.has("{balance} weighing"))
+    expect becomes_true(1s, () => Peers.heard().has("{balance} weighing"))
     main_host().edit_disk(disk => disk.files["q"] = copy rewritten.bytes)
     expect process.wait_for_exit(1m) == 0
 
@@ -720,7 +718,7 @@ test "a step is sent again as often as --busy-retries says, and each wait is ann
       stderr: "B-1: the gateway is busy, so waiting 0s\n".repeat(retries),
     }
 
-    expect Peers.heard.size == retries + 1
+    expect Peers.arrivals.size == retries + 1
   })
 }
 
@@ -750,9 +748,9 @@ test "a busy step and a busy weighing are sent again, without using an attempt" 
         """,
     }
 
-    expect times_heard("A challenge") == 1 and times_heard("B challenge") == 1
-    expect times_heard("A code") == 2 and Peers.time_to_repeat("A code") >= 1s
-    expect times_heard("B weighing") == 2 and Peers.time_to_repeat("B weighing") >= 2s
+    expect Peers.count_of("A challenge") == 1 and Peers.count_of("B challenge") == 1
+    expect Peers.count_of("A code") == 2 and Peers.time_to_repeat("A code") >= 1s
+    expect Peers.count_of("B weighing") == 2 and Peers.time_to_repeat("B weighing") >= 2s
   })
 }
 
@@ -772,7 +770,7 @@ test "a reply that isn't busy, or has no retries left, fails with its status" {
       0 weighed (0 paired, 0 reused), 4 failed
 
       """
-    expect Peers.heard
+    expect Peers.heard()
       == steps_of("A")
         + List<Text>.filled(3, "A weighing")
         + ["B challenge", "C challenge", "D challenge"]
@@ -791,7 +789,7 @@ test "a sample whose retry would be too late fails, and keeps its token" {
       TIME,A,S-2,12.3450,token reused
 
       """
-    expect times_heard("A challenge") == 1 and times_heard("A weighing") == 3
+    expect Peers.count_of("A challenge") == 1 and Peers.count_of("A weighing") == 3
   })
 }
 
@@ -800,7 +798,7 @@ test "Ctrl-C ends the wait for a busy weighing, and keeps the weights so far" {
   Peers.quirks["B weighing"] = [:busy(503, 30)]
   with_tool(() => {
     process = start_command("-", piped_input: "A\nB\n".bytes)
-    expect becomes_true(1m, () => Peers.heard.has("B weighing"))
+    expect becomes_true(1m, () => Peers.heard().has("B weighing"))
     expect process.wait_for_exit(1s) is none
     expect interrupt(process, :ctrl_c, () => true) == """
       A: paired, 12.3450 g
@@ -808,7 +806,7 @@ test "Ctrl-C ends the wait for a busy weighing, and keeps the weights so far" {
       1 weighed (1 paired, 0 reused), 1 failed
 
       """
-    expect times_heard("B weighing") == 1
+    expect Peers.count_of("B weighing") == 1
   })
 }
 
@@ -819,8 +817,8 @@ test "whatever fails, a busy weighing doesn't come back too soon or too often" {
     run = simulate(() => run_command("one --busy-retries 2"))
     expect run.exit_code != 0 and not (run.stdout + run.stderr).contains("s3cret")
 
-    weighings = Peers.arrivals.filter(arrival => arrival.name == "B-1 weighing")
+    weighings = Peers.times_of("B-1 weighing")
     expect weighings.size <= 3
-    for at in 1..weighings.size { expect weighings[at].time - weighings[at - 1].time >= 20s }
+    for at in 1..weighings.size { expect weighings[at] - weighings[at - 1] >= 20s }
   })
 }

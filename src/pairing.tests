@@ -21,14 +21,14 @@ test "each step may use nearly all of its own deadline" {
   }
 
   with_gateway(gateway => expect pair(gateway, "B-1", policy).balance == "B-1")
-  expect Peers.heard == steps_of("B-1")
+  expect Peers.heard() == steps_of("B-1")
 }
 
 test "a step that misses its deadline, or the gateway's, restarts pairing from the first step" {
   step = each(Step.all)
   Peers.quirks["B-1 {step}"] = [each(Quirk.late(deadline_of(step) + 1ms), :status(410))]
   with_gateway(gateway => _ = pair(gateway, "B-1", policy))
-  expect Peers.heard == steps_of("B-1", Int(step) + 1) + steps_of("B-1")
+  expect Peers.heard() == steps_of("B-1", Int(step) + 1) + steps_of("B-1")
 }
 
 test "a gateway that never accepts the connection misses the deadline too" {
@@ -39,7 +39,7 @@ test "a gateway that never accepts the connection misses the deadline too" {
     :silent,
     :delay(0),
   ])
-  expect Peers.heard == steps_of("B-1", 3) + steps_of("B-1")
+  expect Peers.heard() == steps_of("B-1", 3) + steps_of("B-1")
 }
 
 test "pairing fails with the last step that was missed, once the attempts run out" {
@@ -49,7 +49,7 @@ test "pairing fails with the last step that was missed, once the attempts run ou
     expect pair(gateway, "B-1", policy) fails NotPaired { step: :code, problem: :too_slow }
   })
 
-  expect Peers.heard == steps_of("B-1") + steps_of("B-1", 3) + steps_of("B-1", 3)
+  expect Peers.heard() == steps_of("B-1") + steps_of("B-1", 3) + steps_of("B-1", 3)
 }
 
 test "a step that fails for any other reason isn't tried again" {
@@ -62,7 +62,7 @@ test "a step that fails for any other reason isn't tried again" {
   Peers.quirks["B-1 {step}"] = [quirk]
   expected = NotPaired { step, problem }
   with_gateway(gateway => expect pair(gateway, "B-1", policy) fails expected)
-  expect Peers.heard == steps_of("B-1", Int(step) + 1)
+  expect Peers.heard() == steps_of("B-1", Int(step) + 1)
 }
 
 test "a slow reply doesn't lengthen a token's life" {
@@ -114,7 +114,7 @@ test "a busy step is sent again after its wait, in the same attempt" {
   (step, seconds) = (each(Step.all), each(0, 4))
   Peers.quirks["B-1 {step}"] = [:busy(each(429, 503), seconds)]
   with_gateway(gateway => _ = pair(gateway, "B-1", Policy { ..policy, max_attempts: 1 }))
-  expect Peers.heard == steps_of("B-1", Int(step) + 1) + steps_of("B-1")[Int(step)..]
+  expect Peers.heard() == steps_of("B-1", Int(step) + 1) + steps_of("B-1")[Int(step)..]
   expect 1s * seconds <= Peers.time_to_repeat("B-1 {step}") <= 1s * seconds + 10ms
 }
 
@@ -128,7 +128,7 @@ test "a busy reply with no retries left fails at once, and pairing doesn't start
     expect Clock.monotonic() - start < 1s
   })
 
-  expect Peers.heard == steps_of("B-1", Int(step)) + List<Text>.filled(4, "B-1 {step}")
+  expect Peers.heard() == steps_of("B-1", Int(step)) + List<Text>.filled(4, "B-1 {step}")
 }
 
 test "each step, and each poll for a confirmation, has its own count of retries" {
@@ -136,14 +136,14 @@ test "each step, and each poll for a confirmation, has its own count of retries"
   for step in Step.all { Peers.quirks["B-1 {step}"] = busy }
   Peers.quirks["B-1 confirmation"] = busy + [:status(202)] + busy
   with_gateway(gateway => _ = pair(gateway, "B-1", Policy { ..policy, max_attempts: 1 }))
-  expect Peers.heard.size == 20
+  expect Peers.arrivals.size == 20
 }
 
 test "a wait that outlasts its step's deadline is served in full, and then pairing starts again" {
   step = each(Step.all)
   Peers.quirks["B-1 {step}"] = [:busy(503, 60)]
   with_gateway(gateway => _ = pair(gateway, "B-1", policy))
-  expect Peers.heard == steps_of("B-1", Int(step) + 1) + steps_of("B-1")
+  expect Peers.heard() == steps_of("B-1", Int(step) + 1) + steps_of("B-1")
   expect Peers.arrivals[Int(step) + 1].time - Peers.arrivals[Int(step)].time >= 60s
 }
 
@@ -157,5 +157,5 @@ test "a step that's sent again only has what's left of its deadline" {
     }
   })
 
-  expect Peers.heard == steps_of("B-1", Int(step) + 1) + ["B-1 {step}"]
+  expect Peers.heard() == steps_of("B-1", Int(step) + 1) + ["B-1 {step}"]
 }

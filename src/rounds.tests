@@ -43,7 +43,7 @@ fn expect_paired_before_weighed() {
 
 test "a live token is reused" {
   expect last_round(["B-1"], [0s, 889s]) == [reused]
-  expect Peers.heard == steps_of("B-1") + ["B-1 weighing", "B-1 weighing"]
+  expect Peers.heard() == steps_of("B-1") + ["B-1 weighing", "B-1 weighing"]
 }
 
 test "a balance is paired again once its token is within the margin" {
@@ -58,7 +58,7 @@ test "a balance that doesn't pair isn't weighed, and doesn't stop the others" {
   Peers.quirks["B-1 code"] = [:status(403)]
   expect last_round(["B-1", "B-2"], [0s])
     == [:not_paired(NotPaired { step: :code, problem: :refused }), paired]
-  expect not Peers.heard.has("B-1 weighing")
+  expect not Peers.heard().has("B-1 weighing")
 }
 
 test "a lab that's larger than the cache still reuses every cached token" {
@@ -93,14 +93,14 @@ test "a token is kept when a weighing fails for another reason" {
 test "a cached token that runs out during a busy wait is replaced once the wait is over" {
   Peers.quirks["B-1 weighing"] = [:prompt, :busy(503, 30)]
   expect last_round(["B-1"], [0s, 888s]) == [paired]
-  expect Peers.heard[5..] == ["B-1 weighing"] + steps_of("B-1") + ["B-1 weighing"]
+  expect Peers.heard()[5..] == ["B-1 weighing"] + steps_of("B-1") + ["B-1 weighing"]
   expect Peers.arrivals[6].time - Peers.arrivals[5].time >= 30s
 }
 
 test "a token whose lifetime is within the margin is never sent" {
   Peers.lifetime_seconds = each(0, 10)
   expect last_round(["B-1"], [0s]) == [:not_weighed(:paired, :token_ran_out)]
-  expect Peers.heard == steps_of("B-1")
+  expect Peers.heard() == steps_of("B-1")
 }
 
 table Name | id: BalanceId {
@@ -280,7 +280,7 @@ fn Model.settle(edit self, name: Name, asks_left: Int = 3, retries: Int = 0) -> 
 
 // The gateway heard just the model's requests, and none of them during a wait.
 fn Model.expect_heard(self) {
-  expect Peers.heard == @sent
+  expect Peers.heard() == @sent
   for (at, wait) in @waits {
     if Peers.arrivals.get(at + 1) is some(next) {
       expect next.time - Peers.arrivals[at].time >= wait
@@ -361,7 +361,7 @@ test "every request, weight and reason is the one that the model gives" (
     model.max_replies = most
     visits = tasks.cancel_when(
       () => run(lab, edit cache, names.map(name => name.id)),
-      () => while Peers.heard.size <= most and tasks.sleep(1s) is :woke {},
+      () => while Peers.arrivals.size <= most and tasks.sleep(1s) is :woke {},
     )
     expect visits == model.round(names)
     model.expect_heard()

@@ -28,7 +28,7 @@ test "a token isn't sent from then on" {
     expect weigh(gateway, aged_session(gateway, time_left), 10s) fails :token_ran_out
   })
 
-  expect Peers.heard == steps_of("B-1")
+  expect Peers.heard() == steps_of("B-1")
 }
 
 test "a slow connection can't carry a token past its time" {
@@ -40,7 +40,7 @@ test "a slow connection can't carry a token past its time" {
     },
     dials: List.filled(4, ConnectOutcome.delay(0)) + [:delay(connect_ms)],
   )
-  expect Peers.heard == steps_of("B-1")
+  expect Peers.heard() == steps_of("B-1")
 }
 
 test "a weighing has a deadline of its own" {
@@ -58,14 +58,12 @@ test "a token isn't sent again when its connection is lost" {
     _ = tasks.sleep(1m)
   })
 
-  expect Peers.heard == steps_of("B-1") + ["B-1 weighing"]
+  expect Peers.heard() == steps_of("B-1") + ["B-1 weighing"]
 }
 
 // ## Settling
 
 const stable = Weighing { grams: "1.50", stable: true }
-
-fn asks() -> Int { Peers.heard.count(request => request == "B-1 weighing") }
 
 // The simulated network adds a few milliseconds to each ask.
 fn has_taken(start: MonotonicTime, expected: Duration) -> Bool {
@@ -80,7 +78,7 @@ test "settling waits 500ms after each unstable weight, and ends at the first sta
     expect has_taken(start, 1300ms)
   })
 
-  expect asks() == 3
+  expect Peers.count_of("B-1 weighing") == 3
 }
 
 test "no further ask starts after the settle deadline" {
@@ -92,7 +90,7 @@ test "no further ask starts after the settle deadline" {
     expect has_taken(start, settle_deadline)
   })
 
-  expect asks() == expected
+  expect Peers.count_of("B-1 weighing") == expected
 }
 
 test "an ask that's under way at the settle deadline keeps its own, and counts" {
@@ -104,7 +102,7 @@ test "an ask that's under way at the settle deadline keeps its own, and counts" 
     expect settle(gateway, session, 10s, 1s) fails :unsettled
   })
 
-  expect asks() == 5
+  expect Peers.count_of("B-1 weighing") == 5
 }
 
 test "between two asks, the earlier of the margin and the settle deadline is the reason" {
@@ -118,7 +116,7 @@ test "between two asks, the earlier of the margin and the settle deadline is the
     expect settle(gateway, aged_session(gateway, time_left), 10s, 1300ms) fails reason
   })
 
-  expect asks() == 3
+  expect Peers.count_of("B-1 weighing") == 3
 }
 
 test "a token isn't sent past its margin while settling" {
@@ -127,7 +125,7 @@ test "a token isn't sent past its margin while settling" {
     expect settle(gateway, aged_session(gateway, 800ms), 10s, 10s) fails :token_ran_out
   })
 
-  expect asks() == 2
+  expect Peers.count_of("B-1 weighing") == 2
 }
 
 // ## A busy gateway
@@ -140,7 +138,8 @@ test "a weighing that's sent again has its whole deadline again" {
     expect ask(gateway, session, 10s) fails :failed(:too_slow)
   })
 
-  expect asks() == 4 and 60s <= Peers.time_to_repeat("B-1 weighing") <= 60s + 10ms
+  expect Peers.count_of("B-1 weighing") == 4
+    and 60s <= Peers.time_to_repeat("B-1 weighing") <= 60s + 10ms
 }
 
 test "a busy weighing with no retries left fails at once" {
@@ -151,7 +150,7 @@ test "a busy weighing with no retries left fails at once" {
     expect has_taken(start, 3s)
   })
 
-  expect asks() == 4
+  expect Peers.count_of("B-1 weighing") == 4
 }
 
 test "a token that reaches its margin during a wait isn't sent again, and the wait goes on" {
@@ -162,7 +161,7 @@ test "a token that reaches its margin during a wait isn't sent again, and the wa
     expect has_taken(start, 5s)
   })
 
-  expect asks() == 1
+  expect Peers.count_of("B-1 weighing") == 1
 }
 
 test "an interrupted wait is the reason, even if the token has run out by then" {
@@ -180,7 +179,7 @@ test "each ask while settling has its own count of retries" {
   busy = List.filled(3, Quirk.busy(503, 1))
   Peers.quirks["B-1 weighing"] = busy + [wobble] + busy
   with_gateway(gateway => expect settle(gateway, aged_session(gateway, 1m), 10s, 10s) == stable)
-  expect asks() == 8
+  expect Peers.count_of("B-1 weighing") == 8
 }
 
 test "a retry that would start after the settle deadline fails at once, whatever the token's age" {
@@ -191,7 +190,7 @@ test "a retry that would start after the settle deadline fails at once, whatever
     expect has_taken(start, 500ms)
   })
 
-  expect asks() == 2
+  expect Peers.count_of("B-1 weighing") == 2
 }
 
 test "a retry that starts before the settle deadline keeps its own, and counts" {
