@@ -19,6 +19,66 @@ fn with_tool(scene: fn()) {
   )
 }
 
+// ## Refusals at start-up
+
+// Runs a command that has to exit with 2 before it prints or sends anything, and returns its one
+// message. LIST in `arguments` stands for `list`, which is tried as a file and as standard input.
+fn refusal(arguments: Str, list: Str = "B-1\n") -> Text {
+  source = each("list.txt", "-")
+  var message = ""
+  with_tool(() => {
+    write_file("list.txt", list)
+    write_file("batches/tuesday.txt", "B-1\tS-1\n")
+    run = run_command(arguments.replace("LIST", source), input: list)
+    expect run.exit_code == 2 and run.stdout == "" and Peers.arrivals.is_empty()
+    message = run.stderr.trim_prefix("pair-balances: ").trim_suffix("\n")
+    expect run.stderr == "pair-balances: {message}\n"
+  })
+
+  message
+}
+
+test refusal {
+  // The options are checked first.
+  "LIST --margin=-1s"                                => "--margin has to be a length of time, such as 250ms, 30s or 1h30m (see --help)"
+  "LIST --code-deadline 0s"                          => "--code-deadline: must be more than 0s (see --help)"
+  "LIST --attempts 0"                                => "--attempts must be at least 1 (see --help)"
+  "LIST --cache-size 0"                              => "--cache-size must be at least 1 (see --help)"
+  "GATEWAY_URL= --busy-retries -1 LIST"              => "--busy-retries must be at least 0 (see --help)"
+  "GATEWAY_URL= --busy-retries 2s LIST"              => "--busy-retries has to be an integer (see --help)"
+  "GATEWAY_URL= --samples --rounds 2 missing.txt"    => "--samples can't be used with --rounds (see --help)"
+  "GATEWAY_URL= --samples --settle-deadline 0s LIST", "B-1\tS-1\n" => "--settle-deadline: must be more than 0s (see --help)"
+
+  // Then LIST has to open, and a list has to have names that can be sent.
+  "missing.txt"                                      => `"missing.txt": no such file or folder`
+  "GATEWAY_URL= --samples missing.txt"               => `"missing.txt": no such file or folder`
+  "GATEWAY_URL= --samples ."                         => `".": it's a folder`
+  "GATEWAY_URL= --samples batches"                   => `"batches": it's a folder`
+  "LIST", "# none\n"                                 => "the list names no balances"
+  "LIST", "B-1\n../B-2\n"                            => "line 2 of the list isn't a balance's name"
+  "LIST", "B-1\n..?\n"                               => "line 2 of the list isn't a balance's name"
+  "GATEWAY_URL=gateway LIST", "%2e%2e\n"             => "line 1 of the list isn't a balance's name"
+  "GATEWAY_URL= LIST", "B-1\n%2e%2e\nB-2\n"          => "line 2 of the list isn't a balance's name"
+  "GATEWAY_URL= LIST", "# Room 2\n\nB-1\n  ..;x  \n" => "line 4 of the list isn't a balance's name"
+  "GATEWAY_URL= LIST", "50%\na;b\n%252e\n..?\n"      => "line 3 of the list isn't a balance's name"
+  "GATEWAY_URL= --settle-deadline 5s LIST", "B-1\nB-2\tS-1\n" => "line 2 of the list isn't a balance's name"
+
+  // GATEWAY_URL comes last, so a complaint about it shows that the rest was accepted.
+  "GATEWAY_URL=gateway LIST"                         => "GATEWAY_URL has to be an http:// or https:// address in ASCII, with no spaces (write %20), user name, fragment or port 0"
+  "GATEWAY_URL=http://gateway.example LIST"          => "GATEWAY_URL has to be https, unless the gateway is on this machine"
+  "GATEWAY_URL= LIST"                                => "GATEWAY_URL isn't set"
+  "GATEWAY_URL= LIST", "50%\na;b\nB.1\nRoom 2\n# %2e%2e\n" => "GATEWAY_URL isn't set"
+  "GATEWAY_URL= --confirmation-deadline 150ms LIST"  => "GATEWAY_URL isn't set"
+  "GATEWAY_URL= --busy-retries 0 LIST", "B-1\nB-2\n" => "GATEWAY_URL isn't set"
+  "GATEWAY_URL= --samples --busy-retries 5 LIST", "B-1\tS-1\n" => "GATEWAY_URL isn't set"
+
+  // The lines of samples aren't checked at start-up.
+  "GATEWAY_URL= --samples LIST", "%2e%2e\tS-1\nB-1\tS-2\n" => "GATEWAY_URL isn't set"
+  "GATEWAY_URL= --samples LIST", "# Tuesday\nB-1\tS-1\nB-1\n%2e%2e\tS-2\nB-2\tS-3" => "GATEWAY_URL isn't set"
+}
+
+// ## Rounds
+
 test "it reports which balances paired, which failed, and why" {
   Peers.quirks["B-2 code"] = [:late(11s), :status(403)]
   with_tool(() => {
@@ -201,8 +261,6 @@ test "there's one last poll 200ms before the confirmation's deadline" {
 test "a confirmation's deadline may be shorter than the time for a last poll" {
   Peers.confirm_after["B-1"] = 1h
   with_tool(() => {
-    expect run_command("GATEWAY_URL= --confirmation-deadline 150ms one")
-      == CommandResult { exit_code: 2, stderr: "pair-balances: GATEWAY_URL isn't set\n" }
     expect run_command("--confirmation-deadline 150ms --attempts 1 one").exit_code == 1
     expect Peers.heard() == steps_of("B-1", 2)
   })
@@ -222,43 +280,6 @@ test "the longest lifetime and deadlines don't overflow" {
     ages = "300000000h"
     run = run_command("one --rounds 2 --confirmation-deadline {ages} --weighing-deadline {ages}")
     expect run.exit_code == 0 and run.stdout.contains("B-1: token reused")
-  })
-}
-
-test "a bad list, setting or option stops it before any pairing" {
-  (arguments, input, message) = each(
-    ("missing", "", "no such file"),
-    ("-", "# none\n", "the list names no balances"),
-    ("-", "B-1\n../B-2\n", "line 2 of the list isn't a balance's name"),
-    ("-", "B-1\n..?\n", "line 2 of the list isn't a balance's name"),
-    ("GATEWAY_URL=gateway -", "%2e%2e\n", "line 1 of the list isn't a balance's name"),
-    ("GATEWAY_URL= one", "", "GATEWAY_URL isn't set"),
-    ("GATEWAY_URL=gateway one", "", "GATEWAY_URL"),
-    ("GATEWAY_URL=http://gateway.example one", "", "GATEWAY_URL has to be https"),
-    ("one --margin=-1s", "", "--margin"),
-    ("one --code-deadline 0s", "", "--code-deadline"),
-    ("one --attempts 0", "", "--attempts"),
-    ("one --cache-size 0", "", "--cache-size"),
-  )
-  with_tool(() => {
-    run = run_command(arguments, input: input)
-    expect run.exit_code == 2 and run.stdout == "" and run.stderr.contains(message)
-    expect Peers.arrivals.is_empty()
-  })
-}
-
-test "a list is checked without a gateway, and a name that can't be sent is refused with it" {
-  (list, message) = each(
-    ("B-1\n%2e%2e\nB-2\n", "line 2 of the list isn't a balance's name"),
-    ("# Room 2\n\nB-1\n  ..;x  \n", "line 4 of the list isn't a balance's name"),
-    ("50%\na;b\n%252e\n..?\n", "line 3 of the list isn't a balance's name"),
-    ("50%\na;b\nB.1\nRoom 2\n# %2e%2e\n", "GATEWAY_URL isn't set"),
-  )
-  source = each("list.txt", "-")
-  with_tool(() => {
-    write_file("list.txt", list)
-    expect run_command("GATEWAY_URL= {source}", input: list)
-      == CommandResult { exit_code: 2, stderr: "pair-balances: {message}\n" }
   })
 }
 
@@ -519,36 +540,6 @@ test "with no requests it prints the header and succeeds, and a bad one alone fa
   })
 }
 
-test "the options, LIST and GATEWAY_URL are refused in that order, with no output" {
-  (arguments, input, message) = each(
-    ("--samples --rounds 2 missing.txt", "", "--samples can't be used with --rounds"),
-    ("--samples --settle-deadline 0s -", "B-1\tS-1\n", "must be more than 0s"),
-    ("--samples missing.txt", "", "no such file"),
-    ("--samples .", "", "folder"),
-    ("--samples -", "%2e%2e\tS-1\nB-1\tS-2\n", "GATEWAY_URL isn't set"),
-    ("--settle-deadline 5s list.txt", "", "line 2 of the list isn't a balance's name"),
-  )
-  with_tool(() => {
-    write_file("list.txt", "B-1\nB-2\tS-1\n")
-    run = run_command("GATEWAY_URL= {arguments}", input: input)
-    expect run.exit_code == 2 and run.stdout == "" and run.stderr.contains(message)
-  })
-}
-
-test "a file of samples is checked before GATEWAY_URL, but its lines aren't" {
-  (list, message) = each(
-    ("batch.txt", "GATEWAY_URL isn't set"),
-    ("missing.txt", "no such file or folder"),
-    ("batches", "it's a folder"),
-  )
-  with_tool(() => {
-    write_file("batch.txt", "# Tuesday\nB-1\tS-1\nB-1\n%2e%2e\tS-2\nB-2\tS-3")
-    write_file("batches/tuesday.txt", "B-1\tS-1\n")
-    run = run_command("GATEWAY_URL= --samples {list}")
-    expect run.exit_code == 2 and run.stdout == "" and run.stderr.contains(message)
-  })
-}
-
 test "without --samples, an unstable weight is reported at once" {
   Peers.quirks["B-1 weighing"] = [wobble]
   with_tool(() => {
@@ -689,20 +680,6 @@ test "a file that's edited, emptied or added to is still weighed as it was" {
 }
 
 // ## A busy gateway
-
-test "--busy-retries is a whole number from 0 up" {
-  (arguments, input, message) = each(
-    ("--busy-retries 0 list.txt", "", "GATEWAY_URL isn't set"),
-    ("--busy-retries -1 list.txt", "", "--busy-retries must be at least 0"),
-    ("--busy-retries 2s -", "B-1\n", "--busy-retries has to be an integer"),
-    ("--samples --busy-retries 5 -", "B-1\tS-1\n", "GATEWAY_URL isn't set"),
-  )
-  with_tool(() => {
-    write_file("list.txt", "B-1\nB-2\n")
-    run = run_command("GATEWAY_URL= {arguments}", input: input)
-    expect run.exit_code == 2 and run.stdout == "" and run.stderr.contains(message)
-  })
-}
 
 test "a step is sent again as often as --busy-retries says, and each wait is announced" {
   (option, retries) = each(("", 3), ("--busy-retries 0", 0), ("--busy-retries 5", 5))
