@@ -136,19 +136,11 @@ test "no more tokens are reused than the cache holds" {
   })
 }
 
-test "whatever fails, each balance is reported and no token is shown" {
+test "without --samples, an unstable weight is reported at once" {
+  Peers.quirks["B-1 weighing"] = [wobble]
   with_tool(() => {
-    run = simulate(() => run_command("three --rounds 2"))
-    expect not (run.stdout + run.stderr).contains("s3cret")
-    match run.exit_code {
-      0 | 1 => {
-        expect ["B-1: ", "B-2: ", "B-3: "].all(start => run.stdout.count(start) == 2)
-        expect (run.exit_code == 1) == run.stdout.contains("FAILED")
-      }
-      2 => expect run.stderr.starts_with(`pair-balances: "three": `) and Peers.arrivals.is_empty()
-      3 => expect run.stderr.contains("the report was lost")
-      else => expect run.exit_code is 137 | 143  // The simulation sent SIGKILL or SIGTERM.
-    }
+    run = run_command("--settle-deadline 5s one")
+    expect run.exit_code == 0 and run.stdout.starts_with("B-1: paired, 9.99 g (unstable)\n")
   })
 }
 
@@ -219,6 +211,16 @@ test "a weight that contains its token isn't printed" {
   })
 }
 
+test "a report that can't be written exits with 3" {
+  with_tool(() => {
+    process = start_command("one")
+    process.close_output()
+    expect process.wait_for_exit(1m) == 3
+  })
+}
+
+// ## Deadlines and the margin
+
 test "each deadline option shortens its own step, and no other" {
   routes: [Str] = ["challenge", "confirmation", "code", "token", "weighing"]
   slow = each(routes)
@@ -280,146 +282,6 @@ test "the longest lifetime and deadlines don't overflow" {
     ages = "300000000h"
     run = run_command("one --rounds 2 --confirmation-deadline {ages} --weighing-deadline {ages}")
     expect run.exit_code == 0 and run.stdout.contains("B-1: token reused")
-  })
-}
-
-test "a report that can't be written exits with 3" {
-  with_tool(() => {
-    process = start_command("one")
-    process.close_output()
-    expect process.wait_for_exit(1m) == 3
-  })
-}
-
-// ## Interruptions
-
-table Stop | signal: unix.SignalKind | exit_code: Int {
-  ctrl_c   | :int                    | 130
-  sigterm  | :term                   | 143
-}
-
-// Sends the signal once `is_time`. The program has to end by it within 2s, and send and log nothing
-// more. Returns all that it printed.
-fn interrupt(process: HostProcess, stop: Stop, is_time: fn() -> Bool) -> Text {
-  expect becomes_true(1h, is_time)
-  (heard, logged) = (Peers.heard(), process.stderr())
-  process.signal(stop.signal)
-  expect process.wait_for_exit(2s) == stop.exit_code
-  expect Peers.heard() == heard and process.stderr() == logged
-  process.stdout()
-}
-
-test "Ctrl-C while a confirmation is awaited keeps the weights so far" {
-  for balance in ["A", "B"] { Peers.grams[balance] = "12.3450" }
-  Peers.quirks["C confirmation"] = List.filled(400, Quirk.status(202))
-  with_tool(() => {
-    process = start_command("-", piped_input: "A\nB\nC\nD\n".bytes)
-    expect interrupt(process, :ctrl_c, () => Peers.heard().has("C confirmation")) == """
-      A: paired, 12.3450 g
-      B: paired, 12.3450 g
-      C: FAILED: the run was interrupted
-      D: FAILED: the run was interrupted
-      2 weighed (2 paired, 0 reused), 2 failed
-
-      """
-    expect not Peers.heard().has("D challenge")
-  })
-}
-
-test "SIGTERM keeps a weight further down that a cached token fetched, and no round follows" {
-  Peers.grams["B"] = "12.3450"
-  Peers.quirks["A challenge"] = [:status(404), :late(1h)]
-  with_tool(() => {
-    process = start_command("- --rounds 3 --pause 0s", piped_input: "A\nB\n".bytes)
-    expect interrupt(process, :sigterm, () => Peers.quirks["A challenge"].is_empty()) == """
-      Round 1 of 3
-      A: FAILED to pair at the challenge step: the gateway doesn't know this balance
-      B: paired, 12.3450 g
-      1 weighed (1 paired, 0 reused), 1 failed
-      Round 2 of 3
-      A: FAILED: the run was interrupted
-      B: token reused, 12.3450 g
-      1 weighed (0 paired, 1 reused), 1 failed
-
-      """
-  })
-}
-
-test "a signal during the pause prints nothing more" {
-  with_tool(() => {
-    process = start_command("one --rounds 2")
-    expect interrupt(process, each(Stop.all), () => process.stdout() != "")
-      == "Round 1 of 2\nB-1: paired, 1.50 g\n1 weighed (1 paired, 0 reused), 0 failed\n"
-  })
-}
-
-test "a signal while the list is being read prints nothing" {
-  with_tool(() => {
-    process = start_command("-")
-    process.type_text("B-1\n")
-    expect process.wait_for_exit(1s) is none
-    expect interrupt(process, each(Stop.all), () => true) == ""
-  })
-}
-
-// What a balance meets in the second round, and how many requests it takes to get its line.
-table Fate  | has_token: Bool | route: Str     | quirk: Quirk | requests: Int {
-  reused    | true            | "weighing"     | :prompt      | 1
-  broken    | true            | "weighing"     | :status(500) | 1
-  replaced  | true            | "weighing"     | :status(401) | 6
-  awaited   | false           | "confirmation" | :status(202) | 6
-  restarted | false           | "code"         | :status(410) | 8
-  rejected  | false           | "code"         | :status(403) | 3
-}
-
-table line_of(fate: Fate, grams: Int) -> Text {
-  :reused                             | _ => "token reused, {grams} g"
-  :replaced or :awaited or :restarted | _ => "paired, {grams} g"
-  :broken                             | _ => "FAILED to weigh (token reused): the gateway responded with status 500"
-  :rejected                           | _ => "FAILED to pair at the code step: the code was rejected"
-}
-
-type Fates = List<Fate> where 1 <= it.size <= 5
-
-test "whichever request is interrupted, each balance keeps what the gateway had settled" (
-  fates: Fates,
-  moment: u8,
-  stop: Stop,
-) {
-  set_time_limit(120s)
-  var list = ""
-  for at, fate in fates {
-    list.add("B-{at}\n")
-    Peers.grams["B-{at}"] = "{at}"
-    if not fate.has_token { Peers.quirks["B-{at} challenge"] = [:status(404)] }
-  }
-
-  with_tool(() => {
-    process = start_command("- --rounds 3", piped_input: list.bytes)
-    expect becomes_true(1m, () => process.stdout() != "")
-    (first_report, start) = (process.stdout(), Peers.arrivals.size)
-
-    end = start + Int(moment) % fates.sum(fate => fate.requests)
-    Peers.max_replies = end
-    for at, fate in fates { Peers.quirks["B-{at} {fate.route}"] = [fate.quirk] }
-    printed = interrupt(process, stop, () => Peers.arrivals.size > end)
-
-    var lines = ""
-    for at, fate in fates {
-      replies = Peers.heard()[start..end].count(request => request.starts_with("B-{at} "))
-      line = if replies == fate.requests {
-        line_of(fate, at)
-      } else {
-        "FAILED: the run was interrupted"
-      }
-
-      lines.add("B-{at}: {line}\n")
-    }
-
-    (paired, reused, failed) =
-      (lines.count(": paired"), lines.count(": token"), lines.count("FAILED"))
-    totals = "{paired + reused} weighed ({paired} paired, {reused} reused), {failed} failed\n"
-    expect printed == "{first_report}Round 2 of 3\n{lines}{totals}"
   })
 }
 
@@ -540,14 +402,6 @@ test "with no requests it prints the header and succeeds, and a bad one alone fa
   })
 }
 
-test "without --samples, an unstable weight is reported at once" {
-  Peers.quirks["B-1 weighing"] = [wobble]
-  with_tool(() => {
-    run = run_command("--settle-deadline 5s one")
-    expect run.exit_code == 0 and run.stdout.starts_with("B-1: paired, 9.99 g (unstable)\n")
-  })
-}
-
 test "once the header or a record can't be written, nothing more is sent, and it exits with 3" {
   has_header = each(false, true)
   with_tool(() => {
@@ -557,84 +411,6 @@ test "once the header or a record can't be written, nothing more is sent, and it
     process.type_text("A\tS-1\nB\tS-2\n")
     expect process.wait_for_exit(1m) == 3
     expect Peers.heard() == if has_header { steps_of("A") + ["A weighing"] } else { [] }
-  })
-}
-
-test "Ctrl-C while a weight is settling gives that request its record, and later lines none" {
-  Peers.grams["A"] = "12.3450"
-  Peers.quirks["B weighing"] = List.filled(99, wobble)
-  with_tool(() => {
-    process = start_command("--samples -")
-    process.type_text("A\tS-1\nB\tS-2\nC\tS-3\n")
-    expect without_times(interrupt(process, :ctrl_c, () => Peers.count_of("B weighing") == 2))
-      == "{header}TIME,A,S-1,12.3450,paired\n,B,S-2,,FAILED: the run was interrupted\n"
-    expect not Peers.heard().has("C challenge")
-  })
-}
-
-test "a signal while a line is awaited prints nothing more" {
-  unfinished = each("", "B\tS-2", "B")
-  with_tool(() => {
-    process = start_command("--samples -")
-    process.type_text("A\tS-1\n{unfinished}")
-    printed = interrupt(process, each(Stop.all), () => process.stdout().count("\n") == 2)
-    expect without_times(printed) == "{header}TIME,A,S-1,1.50,paired\n"
-  })
-}
-
-test "whichever call to the gateway is interrupted, each request that began has one record" {
-  // Each request's record, and how many replies it takes to get that far.
-  records: [(Str, Int)] = [
-    ("TIME,A,S-1,1.50,paired\n", 6),
-    (",,,,FAILED: line 2 isn't a request\n", 6),
-    (",B,S-3,,FAILED to pair at the code step: the code was rejected\n", 9),
-    ("TIME,A,S-4,1.50,paired\n", 16),
-  ]
-  Peers.quirks["A weighing"] = [wobble, :prompt, wobble, :status(401)]
-  Peers.quirks["B code"] = [:status(403)]
-  (replies, stop) = (each(0..16), each(Stop.all))
-  Peers.max_replies = replies
-
-  var expected = copy header
-  for (record, needed) in records {
-    if needed <= replies { expected.add(record) }
-  }
-
-  under_way = if replies < 6 { "A,S-1" } else if replies < 9 { "B,S-3" } else { "A,S-4" }
-  with_tool(() => {
-    process = start_command("--samples -")
-    process.type_text("A\tS-1\nbad\nB\tS-3\nA\tS-4\nbad\nC\tS-6\n")
-    expect without_times(interrupt(process, stop, () => Peers.arrivals.size > replies))
-      == "{expected},{under_way},,FAILED: the run was interrupted\n"
-  })
-}
-
-test "whatever fails, the records are in order, each with its own stable weight or with none" {
-  Peers.has_stragglers = true
-  for balance in ["1", "2"] {
-    Peers.grams[balance] = "{balance}.00"
-    Peers.quirks["{balance} weighing"] = [wobble]
-  }
-
-  with_tool(() => {
-    write_file("requests", "1\tS-0\n2\tS-1\n1\tS-2\n")
-    run = simulate(() => run_command("--samples requests"))
-    expect not (run.stdout + run.stderr).contains("s3cret")
-
-    lines = without_times(run.stdout)
-    records = lines.trim_prefix(header).lines()
-    for at, record in records {
-      balance = at % 2 + 1
-      expect record.starts_with("TIME,{balance},S-{at},{balance}.00,")
-        or (record.starts_with(",{balance},S-{at},,") and record.contains("FAILED"))
-    }
-
-    match run.exit_code {
-      0 | 1 => expect records.size == 3 and (run.exit_code == 1) == run.stdout.contains("FAILED")
-      2 => expect run.stderr.contains(`pair-balances: "requests": `)
-      3 => expect run.stderr.contains("a record was lost")
-      else => expect run.exit_code is 137 | 143  // The simulation sent SIGKILL or SIGTERM.
-    }
   })
 }
 
@@ -696,15 +472,6 @@ test "a step is sent again as often as --busy-retries says, and each wait is ann
     }
 
     expect Peers.arrivals.size == retries + 1
-  })
-}
-
-test "a signal ends the wait for a busy step" {
-  Peers.quirks["B-1 {each("challenge", "confirmation", "code", "token")}"] = [:busy(503, 60)]
-  with_tool(() => {
-    process = start_command("one")
-    expect interrupt(process, each(Stop.all), () => process.stderr().contains("waiting 60s\n"))
-      == "B-1: FAILED: the run was interrupted\n0 weighed (0 paired, 0 reused), 1 failed\n"
   })
 }
 
@@ -770,6 +537,86 @@ test "a sample whose retry would be too late fails, and keeps its token" {
   })
 }
 
+// ## Interruptions
+
+table Stop | signal: unix.SignalKind | exit_code: Int {
+  ctrl_c   | :int                    | 130
+  sigterm  | :term                   | 143
+}
+
+// Sends the signal once `is_time`. The program has to end by it within 2s, and send and log nothing
+// more. Returns all that it printed.
+fn interrupt(process: HostProcess, stop: Stop, is_time: fn() -> Bool) -> Text {
+  expect becomes_true(1h, is_time)
+  (heard, logged) = (Peers.heard(), process.stderr())
+  process.signal(stop.signal)
+  expect process.wait_for_exit(2s) == stop.exit_code
+  expect Peers.heard() == heard and process.stderr() == logged
+  process.stdout()
+}
+
+test "a signal while the list is being read prints nothing" {
+  with_tool(() => {
+    process = start_command("-")
+    process.type_text("B-1\n")
+    expect process.wait_for_exit(1s) is none
+    expect interrupt(process, each(Stop.all), () => true) == ""
+  })
+}
+
+test "Ctrl-C while a confirmation is awaited keeps the weights so far" {
+  for balance in ["A", "B"] { Peers.grams[balance] = "12.3450" }
+  Peers.quirks["C confirmation"] = List.filled(400, Quirk.status(202))
+  with_tool(() => {
+    process = start_command("-", piped_input: "A\nB\nC\nD\n".bytes)
+    expect interrupt(process, :ctrl_c, () => Peers.heard().has("C confirmation")) == """
+      A: paired, 12.3450 g
+      B: paired, 12.3450 g
+      C: FAILED: the run was interrupted
+      D: FAILED: the run was interrupted
+      2 weighed (2 paired, 0 reused), 2 failed
+
+      """
+    expect not Peers.heard().has("D challenge")
+  })
+}
+
+test "SIGTERM keeps a weight further down that a cached token fetched, and no round follows" {
+  Peers.grams["B"] = "12.3450"
+  Peers.quirks["A challenge"] = [:status(404), :late(1h)]
+  with_tool(() => {
+    process = start_command("- --rounds 3 --pause 0s", piped_input: "A\nB\n".bytes)
+    expect interrupt(process, :sigterm, () => Peers.quirks["A challenge"].is_empty()) == """
+      Round 1 of 3
+      A: FAILED to pair at the challenge step: the gateway doesn't know this balance
+      B: paired, 12.3450 g
+      1 weighed (1 paired, 0 reused), 1 failed
+      Round 2 of 3
+      A: FAILED: the run was interrupted
+      B: token reused, 12.3450 g
+      1 weighed (0 paired, 1 reused), 1 failed
+
+      """
+  })
+}
+
+test "a signal during the pause prints nothing more" {
+  with_tool(() => {
+    process = start_command("one --rounds 2")
+    expect interrupt(process, each(Stop.all), () => process.stdout() != "")
+      == "Round 1 of 2\nB-1: paired, 1.50 g\n1 weighed (1 paired, 0 reused), 0 failed\n"
+  })
+}
+
+test "a signal ends the wait for a busy step" {
+  Peers.quirks["B-1 {each("challenge", "confirmation", "code", "token")}"] = [:busy(503, 60)]
+  with_tool(() => {
+    process = start_command("one")
+    expect interrupt(process, each(Stop.all), () => process.stderr().contains("waiting 60s\n"))
+      == "B-1: FAILED: the run was interrupted\n0 weighed (0 paired, 0 reused), 1 failed\n"
+  })
+}
+
 test "Ctrl-C ends the wait for a busy weighing, and keeps the weights so far" {
   Peers.grams["A"] = "12.3450"
   Peers.quirks["B weighing"] = [:busy(503, 30)]
@@ -784,6 +631,163 @@ test "Ctrl-C ends the wait for a busy weighing, and keeps the weights so far" {
 
       """
     expect Peers.count_of("B weighing") == 1
+  })
+}
+
+// What a balance meets in the second round, and how many requests it takes to get its line.
+table Fate  | has_token: Bool | route: Str     | quirk: Quirk | requests: Int {
+  reused    | true            | "weighing"     | :prompt      | 1
+  broken    | true            | "weighing"     | :status(500) | 1
+  replaced  | true            | "weighing"     | :status(401) | 6
+  awaited   | false           | "confirmation" | :status(202) | 6
+  restarted | false           | "code"         | :status(410) | 8
+  rejected  | false           | "code"         | :status(403) | 3
+}
+
+table line_of(fate: Fate, grams: Int) -> Text {
+  :reused                             | _ => "token reused, {grams} g"
+  :replaced or :awaited or :restarted | _ => "paired, {grams} g"
+  :broken                             | _ => "FAILED to weigh (token reused): the gateway responded with status 500"
+  :rejected                           | _ => "FAILED to pair at the code step: the code was rejected"
+}
+
+type Fates = List<Fate> where 1 <= it.size <= 5
+
+test "whichever request is interrupted, each balance keeps what the gateway had settled" (
+  fates: Fates,
+  moment: u8,
+  stop: Stop,
+) {
+  set_time_limit(120s)
+  var list = ""
+  for at, fate in fates {
+    list.add("B-{at}\n")
+    Peers.grams["B-{at}"] = "{at}"
+    if not fate.has_token { Peers.quirks["B-{at} challenge"] = [:status(404)] }
+  }
+
+  with_tool(() => {
+    process = start_command("- --rounds 3", piped_input: list.bytes)
+    expect becomes_true(1m, () => process.stdout() != "")
+    (first_report, start) = (process.stdout(), Peers.arrivals.size)
+
+    end = start + Int(moment) % fates.sum(fate => fate.requests)
+    Peers.max_replies = end
+    for at, fate in fates { Peers.quirks["B-{at} {fate.route}"] = [fate.quirk] }
+    printed = interrupt(process, stop, () => Peers.arrivals.size > end)
+
+    var lines = ""
+    for at, fate in fates {
+      replies = Peers.heard()[start..end].count(request => request.starts_with("B-{at} "))
+      line = if replies == fate.requests {
+        line_of(fate, at)
+      } else {
+        "FAILED: the run was interrupted"
+      }
+
+      lines.add("B-{at}: {line}\n")
+    }
+
+    (paired, reused, failed) =
+      (lines.count(": paired"), lines.count(": token"), lines.count("FAILED"))
+    totals = "{paired + reused} weighed ({paired} paired, {reused} reused), {failed} failed\n"
+    expect printed == "{first_report}Round 2 of 3\n{lines}{totals}"
+  })
+}
+
+test "a signal while a line is awaited prints nothing more" {
+  unfinished = each("", "B\tS-2", "B")
+  with_tool(() => {
+    process = start_command("--samples -")
+    process.type_text("A\tS-1\n{unfinished}")
+    printed = interrupt(process, each(Stop.all), () => process.stdout().count("\n") == 2)
+    expect without_times(printed) == "{header}TIME,A,S-1,1.50,paired\n"
+  })
+}
+
+test "Ctrl-C while a weight is settling gives that request its record, and later lines none" {
+  Peers.grams["A"] = "12.3450"
+  Peers.quirks["B weighing"] = List.filled(99, wobble)
+  with_tool(() => {
+    process = start_command("--samples -")
+    process.type_text("A\tS-1\nB\tS-2\nC\tS-3\n")
+    expect without_times(interrupt(process, :ctrl_c, () => Peers.count_of("B weighing") == 2))
+      == "{header}TIME,A,S-1,12.3450,paired\n,B,S-2,,FAILED: the run was interrupted\n"
+    expect not Peers.heard().has("C challenge")
+  })
+}
+
+test "whichever call to the gateway is interrupted, each request that began has one record" {
+  // Each request's record, and how many replies it takes to get that far.
+  records: [(Str, Int)] = [
+    ("TIME,A,S-1,1.50,paired\n", 6),
+    (",,,,FAILED: line 2 isn't a request\n", 6),
+    (",B,S-3,,FAILED to pair at the code step: the code was rejected\n", 9),
+    ("TIME,A,S-4,1.50,paired\n", 16),
+  ]
+  Peers.quirks["A weighing"] = [wobble, :prompt, wobble, :status(401)]
+  Peers.quirks["B code"] = [:status(403)]
+  (replies, stop) = (each(0..16), each(Stop.all))
+  Peers.max_replies = replies
+
+  var expected = copy header
+  for (record, needed) in records {
+    if needed <= replies { expected.add(record) }
+  }
+
+  under_way = if replies < 6 { "A,S-1" } else if replies < 9 { "B,S-3" } else { "A,S-4" }
+  with_tool(() => {
+    process = start_command("--samples -")
+    process.type_text("A\tS-1\nbad\nB\tS-3\nA\tS-4\nbad\nC\tS-6\n")
+    expect without_times(interrupt(process, stop, () => Peers.arrivals.size > replies))
+      == "{expected},{under_way},,FAILED: the run was interrupted\n"
+  })
+}
+
+// ## Injected faults
+
+test "whatever fails, each balance is reported and no token is shown" {
+  with_tool(() => {
+    run = simulate(() => run_command("three --rounds 2"))
+    expect not (run.stdout + run.stderr).contains("s3cret")
+    match run.exit_code {
+      0 | 1 => {
+        expect ["B-1: ", "B-2: ", "B-3: "].all(start => run.stdout.count(start) == 2)
+        expect (run.exit_code == 1) == run.stdout.contains("FAILED")
+      }
+      2 => expect run.stderr.starts_with(`pair-balances: "three": `) and Peers.arrivals.is_empty()
+      3 => expect run.stderr.contains("the report was lost")
+      else => expect run.exit_code is 137 | 143  // The simulation sent SIGKILL or SIGTERM.
+    }
+  })
+}
+
+test "whatever fails, the records are in order, each with its own stable weight or with none" {
+  Peers.has_stragglers = true
+  for balance in ["1", "2"] {
+    Peers.grams[balance] = "{balance}.00"
+    Peers.quirks["{balance} weighing"] = [wobble]
+  }
+
+  with_tool(() => {
+    write_file("requests", "1\tS-0\n2\tS-1\n1\tS-2\n")
+    run = simulate(() => run_command("--samples requests"))
+    expect not (run.stdout + run.stderr).contains("s3cret")
+
+    lines = without_times(run.stdout)
+    records = lines.trim_prefix(header).lines()
+    for at, record in records {
+      balance = at % 2 + 1
+      expect record.starts_with("TIME,{balance},S-{at},{balance}.00,")
+        or (record.starts_with(",{balance},S-{at},,") and record.contains("FAILED"))
+    }
+
+    match run.exit_code {
+      0 | 1 => expect records.size == 3 and (run.exit_code == 1) == run.stdout.contains("FAILED")
+      2 => expect run.stderr.contains(`pair-balances: "requests": `)
+      3 => expect run.stderr.contains("a record was lost")
+      else => expect run.exit_code is 137 | 143  // The simulation sent SIGKILL or SIGTERM.
+    }
   })
 }
 
