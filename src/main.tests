@@ -44,6 +44,7 @@ test refusal {
   "LIST --code-deadline 0s"                          => "--code-deadline: must be more than 0s (see --help)"
   "LIST --attempts 0"                                => "--attempts must be at least 1 (see --help)"
   "LIST --cache-size 0"                              => "--cache-size must be at least 1 (see --help)"
+  "GATEWAY_URL= --cache-size 0 missing.txt"          => "--cache-size must be at least 1 (see --help)"
   "GATEWAY_URL= --busy-retries -1 LIST"              => "--busy-retries must be at least 0 (see --help)"
   "GATEWAY_URL= --busy-retries 2s LIST"              => "--busy-retries has to be an integer (see --help)"
   "GATEWAY_URL= --samples --rounds 2 missing.txt"    => "--samples can't be used with --rounds (see --help)"
@@ -57,6 +58,8 @@ test refusal {
   "LIST", "# none\n"                                 => "the list names no balances"
   "LIST", "B-1\n../B-2\n"                            => "line 2 of the list isn't a balance's name"
   "LIST", "B-1\n..?\n"                               => "line 2 of the list isn't a balance's name"
+  "GATEWAY_URL= LIST", "#1\n\n# Room 2\rB-1\rB-2\r"  => "the list names no balances"
+  "GATEWAY_URL= LIST", "\u{feff}B-1\r\n\u{feff}# Room 2\r\nB-2\u{a0}\u{feff}a/b\r\n" => "line 3 of the list isn't a balance's name"
   "GATEWAY_URL=gateway LIST", "%2e%2e\n"             => "line 1 of the list isn't a balance's name"
   "GATEWAY_URL= LIST", "B-1\n%2e%2e\nB-2\n"          => "line 2 of the list isn't a balance's name"
   "GATEWAY_URL= LIST", "# Room 2\n\nB-1\n  ..;x  \n" => "line 4 of the list isn't a balance's name"
@@ -68,6 +71,7 @@ test refusal {
   "GATEWAY_URL=http://gateway.example LIST"          => "GATEWAY_URL has to be https, unless the gateway is on this machine"
   "GATEWAY_URL= LIST"                                => "GATEWAY_URL isn't set"
   "GATEWAY_URL= LIST", "50%\na;b\nB.1\nRoom 2\n# %2e%2e\n" => "GATEWAY_URL isn't set"
+  "GATEWAY_URL= --margin 0s --pause 0s --rounds 2 LIST", "# Room 1\u{feff}B-1" => "GATEWAY_URL isn't set"
   "GATEWAY_URL= --confirmation-deadline 150ms LIST"  => "GATEWAY_URL isn't set"
   "GATEWAY_URL= --busy-retries 0 LIST", "B-1\nB-2\n" => "GATEWAY_URL isn't set"
   "GATEWAY_URL= --samples --busy-retries 5 LIST", "B-1\tS-1\n" => "GATEWAY_URL isn't set"
@@ -75,6 +79,15 @@ test refusal {
   // The lines of samples aren't checked at start-up.
   "GATEWAY_URL= --samples LIST", "%2e%2e\tS-1\nB-1\tS-2\n" => "GATEWAY_URL isn't set"
   "GATEWAY_URL= --samples LIST", "# Tuesday\nB-1\tS-1\nB-1\n%2e%2e\tS-2\nB-2\tS-3" => "GATEWAY_URL isn't set"
+}
+
+test "a list that isn't UTF-8 is refused as a whole, even after a bad name" {
+  start = each("B-1\n", "a/b\n", "B-1\n# caf")
+  with_tool(() => {
+    write_file("list.txt", concat([start, [0xe9]]))
+    expect run_command("list.txt")
+      == CommandResult { exit_code: 2, stderr: "pair-balances: the list isn't UTF-8\n" }
+  })
 }
 
 // ## Rounds
@@ -368,6 +381,23 @@ test "a cached token that reaches its margin while settling is replaced" {
   })
 }
 
+test "a cached token that gets 404 or 410 is kept, and a request for #1 is a comment" {
+  Peers.grams["A"] = "12.3450"
+  Peers.quirks["A weighing"] = [:prompt, :status(404), :status(410)]
+  with_tool(() => {
+    run = run_command("--samples -", input: "A\tS-1\n#1\tS-2\nA\tS-3\nA\tS-4\nA\tS-5\n")
+    expect run.exit_code == 1 and Peers.count_of("A challenge") == 1
+    expect without_times(run.stdout) == """
+      time,balance,sample,grams,result
+      TIME,A,S-1,12.3450,paired
+      ,A,S-3,,FAILED to weigh (token reused): the gateway doesn't know this balance
+      ,A,S-4,,FAILED to weigh (token reused): the deadline was missed
+      TIME,A,S-5,12.3450,token reused
+
+      """
+  })
+}
+
 test "a record has the time when its stable weight arrived" {
   Peers.quirks["A confirmation"] = [:late(20s)]
   Peers.quirks["A weighing"] = [:unstable("1", 3s), :late(7s)]
@@ -534,6 +564,24 @@ test "a sample whose retry would be too late fails, and keeps its token" {
 
       """
     expect Peers.count_of("A challenge") == 1 and Peers.count_of("A weighing") == 3
+  })
+}
+
+test "a busy reply that fails its sample starts no wait for the next" {
+  Peers.grams["A"] = "12.3450"
+  Peers.quirks["A weighing"] = List.filled(2, Quirk.busy(503, 30))
+  with_tool(() => {
+    start = Clock.monotonic()
+    run = run_command("--samples -", input: "A\tS-1\nA\tS-2\nA\tS-3\n")
+    expect Clock.monotonic() - start < 5s
+    expect run.exit_code == 1 and not run.stderr.contains("waiting")
+    expect without_times(run.stdout) == """
+      time,balance,sample,grams,result
+      ,A,S-1,,FAILED to weigh (paired): the gateway responded with status 503
+      ,A,S-2,,FAILED to weigh (token reused): the gateway responded with status 503
+      TIME,A,S-3,12.3450,token reused
+
+      """
   })
 }
 

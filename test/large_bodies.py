@@ -69,11 +69,24 @@ with Gateway(refuses_and_is_busy) as gateway:
     assert second - first >= 1
 
 
-def stalls_within_limit(request):
-    head = f"HTTP/1.1 500 Error\r\nContent-Length: {20 << 20}\r\n\r\n"
-    request.wfile.write(head.encode() + b" " * MAX_BODY)
+# The first request with this name gets a 500 that announces 20 MiB, and stalls after `size` bytes.
+def stalls_after(size, name):
+    def script(request):
+        if (request.name, request.count) == (name, 1):
+            head = f"HTTP/1.1 500 Error\r\nContent-Length: {20 << 20}\r\n\r\n"
+            request.wfile.write(head.encode() + b" " * size)
+        else:
+            request.reply()
+
+    return script
 
 
-with Gateway(stalls_within_limit) as gateway:
+with Gateway(stalls_after(MAX_BODY, "A challenge")) as gateway:
     _, lines = gateway.run("--challenge-deadline", "1s", "--attempts", "1", "-", input="A\n")
     assert lines[0].endswith("the deadline was missed, and no attempts are left"), lines
+
+with Gateway(stalls_after(100, "A token")) as gateway:
+    result = gateway.run("--token-deadline", "1s", "-", input="A\n")
+    assert result == (0, ["A: paired, 12.3450 g", "1 weighed (1 paired, 0 reused), 0 failed"]), result
+    assert "A: the token step missed its deadline, so pairing starts again" in gateway.logged
+    assert len(gateway.times_of("A challenge")) == 2

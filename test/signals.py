@@ -1,5 +1,5 @@
 #!/usr/bin/env python3
-# Interrupts the built program in the middle of a long list.
+# Interrupts the built program in the middle of a list.
 import contextlib
 import select
 import signal
@@ -61,3 +61,18 @@ with waiting_for_code(["A", "B"]) as process:
     process.stdout.close()
     process.send_signal(signal.SIGINT)
     assert process.wait(60) == -signal.SIGINT
+
+
+def interrupts_after_poll(request):
+    request.reply(202 if request.name == "B confirmation" and request.count <= 2 else 200)
+    if (request.name, request.count) == ("B confirmation", 1):
+        request.server.processes[0].send_signal(signal.SIGINT)
+
+
+# A SIGINT that was ignored at start-up, as it is in a script's background job, stays ignored.
+signal.signal(signal.SIGINT, signal.SIG_IGN)
+with Gateway(interrupts_after_poll) as gateway:
+    result = gateway.run("-", input="A\nB\n")
+    lines = ["A: paired, 12.3450 g", "B: paired, 12.3450 g"]
+    assert result == (0, lines + ["2 weighed (2 paired, 0 reused), 0 failed"]), result
+    assert len(gateway.times_of("B confirmation")) == 3
