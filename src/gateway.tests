@@ -147,9 +147,14 @@ test "an error's status counts even if its body is cut off, malformed or too lar
     (410, Problem.too_slow),
     (504, Problem.too_slow),
   )
-  framing = each("content-length: 99", "transfer-encoding: chunked", "content-length: 99999999")
+  (framing, body) = each(
+    ("content-length: 99", "<html>"),
+    ("content-length: 99999999", "<html>"),
+    ("transfer-encoding: chunked", "<html>"),
+    ("content-length: 65537", "<html>".pad_end(65_537)),
+  )
   head = "HTTP/1.1 {status} Error\r\n{framing}\r\n\r\n"
-  reply: List<Step> = [test_peers.send(10, head + "<html>"), Step { action: :close }]
+  reply: List<Step> = [test_peers.send(10, head + body), Step { action: :close }]
 
   expect_problem(reply, problem)
   _ = talk([reply], gateway => expect gateway.request_challenge("B-1", due_in(1s)) fails problem)
