@@ -33,9 +33,9 @@ pub data Unencrypted {}
 
 // Fails if tokens can't safely be sent to this URL, so that nobody confirms a pairing in vain.
 pub fn at(url: Url, busy_retries: Retries) -> Gateway {
-  sample = Token.seal("sample") else panic("a plain word is a valid token")
+  trial_token = Token.seal("trial") else panic("a plain word is a valid token")
   site = web.site(url)
-  _ = sample.as_bearer(url) catch _ { fail Unencrypted {} }
+  _ = trial_token.as_bearer(url) catch _ { fail Unencrypted {} }
   Gateway { url, api: web.Client { site }, busy_retries }
 }
 
@@ -159,7 +159,12 @@ fn is_decimal(text: Str) -> Bool {
 
 fn is_digits(text: Str) -> Bool { text != "" and text.bytes.all(byte => byte.is_digit()) }
 
-pub fn Gateway.weigh(self, balance: BalanceId, token: Token, due: MonotonicTime) -> Weighing {
+pub fn Gateway.request_weight(
+  self,
+  balance: BalanceId,
+  token: Token,
+  due: MonotonicTime,
+) -> Weighing {
   // The token is sent once, and isn't held back by a rate limit or taken elsewhere by a redirect.
   claim before web.Client.send(client, _, request) {
     ends_at(request, due)

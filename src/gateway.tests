@@ -44,7 +44,7 @@ test "each call has the route and the body that README.md gives" {
     theirs = gateway.exchange_code("B 1", challenge, Code("ours"), due_in(1s))
     grant = gateway.request_token("B 1", challenge, theirs, due_in(1s))
     expect grant.lifetime == 90s
-    expect gateway.weigh("B 1", grant.token, due_in(1s))
+    expect gateway.request_weight("B 1", grant.token, due_in(1s))
       == Weighing { grams: "-0.0100", stable: false }
   })
 
@@ -118,7 +118,7 @@ test "a name is a balance's just when the HTTP client would send it" (pieces: Pi
 
 fn expect_problem(reply: List<Step>, expected: Problem) {
   _ = talk([reply], gateway => {
-    expect gateway.weigh("B-1", any_token(), due_in(1s)) fails expected
+    expect gateway.request_weight("B-1", any_token(), due_in(1s)) fails expected
   })
 }
 
@@ -255,22 +255,22 @@ fn Gateway.ask_number(self, route: Route) -> Int? {
     }
     :code => Text(@exchange_code("B-1", challenge, code, due)).to_int()
     :token => @request_token("B-1", challenge, code, due).lifetime.seconds()
-    :weighing => @weigh("B-1", any_token(), due).grams.to_int()
+    :weighing => @request_weight("B-1", any_token(), due).grams.to_int()
   }
 }
 
 test "a reply that's sent twice isn't taken for the next balance's weight" {
   _ = talk([[weight(1), Step { ..weight(1), after_ms: 5 }], [weight(2)]], gateway => {
-    expect gateway.weigh("B-1", any_token(), due_in(1s)).grams == "1"
-    expect gateway.weigh("B-2", any_token(), due_in(1s)).grams == "2"
+    expect gateway.request_weight("B-1", any_token(), due_in(1s)).grams == "1"
+    expect gateway.request_weight("B-2", any_token(), due_in(1s)).grams == "2"
   })
 }
 
 test "a weighing isn't lost when the gateway closes an idle connection just then" {
   _ = talk([[weight(1), Step { after_ms: 2005, action: :close }], [weight(2)]], gateway => {
-    _ = gateway.weigh("B-1", any_token(), due_in(1s))
+    _ = gateway.request_weight("B-1", any_token(), due_in(1s))
     _ = tasks.sleep(2s)
-    expect gateway.weigh("B-1", any_token(), due_in(1s)).grams == "2"
+    expect gateway.request_weight("B-1", any_token(), due_in(1s)).grams == "2"
   })
 }
 
@@ -406,9 +406,9 @@ test "a weight is refused just when it contains its token" (
   _ = talk([ok(json.object().put("grams", grams).put("stable", true).finish())], gateway => {
     token = Token.seal(text) else panic("a number is a valid token")
     if grams.contains(text) {
-      expect gateway.weigh("B-1", token, due_in(1s)) fails :bad_reply
+      expect gateway.request_weight("B-1", token, due_in(1s)) fails :bad_reply
     } else {
-      expect gateway.weigh("B-1", token, due_in(1s)).grams == grams
+      expect gateway.request_weight("B-1", token, due_in(1s)).grams == grams
     }
   })
 }

@@ -37,14 +37,14 @@ claim never uses Gateway.await_confirmation except [pairing.attempt]
 claim never uses Gateway.exchange_code except [pairing.attempt]
 claim never uses Gateway.request_token except [pairing.attempt]
 
-// A token is only sent by `weighing.weigh`, whose claims check its age. `gateway.at` tries a
-// sample.
-claim never uses Gateway.weigh except [weighing.weigh]
-claim never uses Token.as_bearer except [Gateway.weigh, gateway.at]
+// A token is only sent by `weighing.weigh_once`, whose claims check its age. `gateway.at` tries a
+// made-up one, and sends nothing.
+claim never uses Gateway.request_weight except [weighing.weigh_once]
+claim never uses Token.as_bearer except [Gateway.request_weight, gateway.at]
 claim never uses web.bearer_from_secret except [Token.as_bearer]
 
 // Enough guesses would spell a token out, so only a weight is searched for one.
-claim never uses Token.appears_in except [Gateway.weigh]
+claim never uses Token.appears_in except [Gateway.request_weight]
 
 // There's no other way to the gateway, so no request goes without a deadline.
 claim never uses network except [gateway.send]
@@ -54,18 +54,18 @@ claim never uses gateway.send except [
   Gateway.await_confirmation,
   Gateway.exchange_code,
   Gateway.request_token,
-  Gateway.weigh,
+  Gateway.request_weight,
 ]
 
 // No request shares a connection, so nothing that follows one reply can reach a later request.
 claim before web.Client.send(client, _, _) { client.network?.reuse is some(:never) }
 
 // Every request goes through one of the two functions whose claims cover a busy reply.
-claim never uses gateway.send except [Gateway.post, Gateway.weigh]
-claim never uses weighing.weigh except [weighing.ask]
+claim never uses gateway.send except [Gateway.post, Gateway.request_weight]
+claim never uses weighing.weigh_once except [weighing.weigh_with_retries]
 
 // Cached or new, a session is exactly one that `attempt` returned earlier in this run.
-claim before weighing.weigh(_, session, _) { was_paired(session) }
+claim before weighing.weigh_once(_, session, _) { was_paired(session) }
 
 // The deadlines, the margin and the limits that the other claims speak of are the technician's.
 claim before pairing.attempt(_, _, policy) {
@@ -79,11 +79,11 @@ claim before pairing.attempt(_, _, policy) {
   }
 }
 
-claim before weighing.weigh(_, _, deadline) {
+claim before weighing.weigh_once(_, _, deadline) {
   any cli.read<Options> returned options { deadline == options.weighing_deadline }
 }
 
-claim before weighing.settle(_, _, _, settle_deadline) {
+claim before weighing.weigh_until_stable(_, _, _, settle_deadline) {
   any cli.read<Options> returned options {
     options.samples and settle_deadline == options.settle_deadline
   }
@@ -93,7 +93,7 @@ claim before Gateway.post(gateway) {
   any cli.read<Options> returned options { gateway.busy_retries == options.busy_retries }
 }
 
-claim before weighing.ask(gateway) {
+claim before weighing.weigh_with_retries(gateway) {
   any cli.read<Options> returned options { gateway.busy_retries == options.busy_retries }
 }
 
@@ -229,7 +229,7 @@ fn weigh_and_report(lab: Lab, list: [BalanceId], options: Options) -> u8 {
 
 // Returns the exit code.
 fn weigh_and_record(lab: Lab, edit requests: Requests, options: Options) -> u8 {
-  claim before weighing.settle(_, _, _, given) { given == options.settle_deadline }
+  claim before weighing.weigh_until_stable(_, _, _, given) { given == options.settle_deadline }
 
   is_complete = samples.answer_all(
     lab,

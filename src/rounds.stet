@@ -23,18 +23,21 @@ pub fn run(lab: Lab, edit cache: TokenCache, list: [BalanceId]) -> List<Visit> {
   claim result.size == list.size and every at, balance in list { result[at].balance == balance }
 
   claim every visit in result { is_outcome_of(visit.balance, visit.outcome) }
-  claim weighing.settle never called
+  claim weighing.weigh_until_stable never called
 
   // No weight that was fetched is lost, even if the run is interrupted. `gateway.send` then fails
   // at once for each balance that's left.
-  claim every Gateway.weigh(_, asked, _, _) returned reading {
+  claim every Gateway.request_weight(_, asked, _, _) returned reading {
     any visit in result {
       visit.balance == asked and has_weight(visit.outcome, reading)
     }
   }
 
   // Every session that's used or kept was cached already, or comes from a pairing in this round.
-  claim before weighing.weigh(_, session, _) { (old cache).holds(session) or was_paired(session) }
+  claim before weighing.weigh_once(_, session, _) {
+    (old cache).holds(session) or was_paired(session)
+  }
+
   claim only_gains_paired(cache, old cache)
 
   // Cached tokens are used before any balance is paired. Otherwise they could expire while someone
@@ -47,7 +50,7 @@ pub fn run(lab: Lab, edit cache: TokenCache, list: [BalanceId]) -> List<Visit> {
     }
 
     // Each weight so far is in `early`, at its own balance's place. The next loop relies on that.
-    invariant every Gateway.weigh(_, asked, _, _) returned reading {
+    invariant every Gateway.request_weight(_, asked, _, _) returned reading {
       any at in 0..early.size { list[at] == asked and has_weight(early[at], reading) }
     }
 
@@ -56,7 +59,7 @@ pub fn run(lab: Lab, edit cache: TokenCache, list: [BalanceId]) -> List<Visit> {
 
   var visits = List<Visit>()
   for at, balance in list {
-    invariant every Gateway.weigh(_, asked, _, _) returned reading {
+    invariant every Gateway.request_weight(_, asked, _, _) returned reading {
       any visit in visits {
         visit.balance == asked and has_weight(visit.outcome, reading)
       } or any later in at..list.size { list[later] == asked and has_weight(early[later], reading) }
@@ -83,11 +86,14 @@ pub fn weigh_sample(
   // A weight is a stable one that this balance gave during this call, and no stable one is lost.
   claim is_outcome_of(balance, result)
   claim if result is :weighed(_, reading) { reading.stable }
-  claim every Gateway.weigh(_, asked, _, _) returned reading {
+  claim every Gateway.request_weight(_, asked, _, _) returned reading {
     asked == balance and (not reading.stable or has_weight(result, reading))
   }
 
-  claim before weighing.weigh(_, session, _) { (old cache).holds(session) or was_paired(session) }
+  claim before weighing.weigh_once(_, session, _) {
+    (old cache).holds(session) or was_paired(session)
+  }
+
   claim only_gains_paired(cache, old cache)
 
   // Nobody is sent to the display a second time, once a pairing has ended.
@@ -104,16 +110,16 @@ fn reuse_token(
   balance: BalanceId,
   settle_deadline: Duration? = none,
 ) -> Outcome? {
-  claim before Gateway.weigh(_, asked, _, _) { asked == balance }
-  claim before weighing.weigh(_, session, _) { (old cache).holds(session) }
+  claim before Gateway.request_weight(_, asked, _, _) { asked == balance }
+  claim before weighing.weigh_once(_, session, _) { (old cache).holds(session) }
   claim only_gains_paired(cache, old cache)
   claim if result is some(outcome) { is_outcome_of(balance, outcome) and is_reused(outcome) }
-  claim every Gateway.weigh(_, asked, _, _) returned weight {
+  claim every Gateway.request_weight(_, asked, _, _) returned weight {
     asked == balance and (not is_final(weight, settle_deadline) or has_weight(result, weight))
   }
 
   claim if result is some(:weighed(_, reading)) { is_final(reading, settle_deadline) }
-  claim if settle_deadline is none { weighing.settle never called }
+  claim if settle_deadline is none { weighing.weigh_until_stable never called }
 
   session = try cache.find(balance, Clock.monotonic())
   reading = fetch_weight(lab, session, settle_deadline) catch failure {
@@ -131,19 +137,19 @@ fn pair_and_weigh(
   balance: BalanceId,
   settle_deadline: Duration? = none,
 ) -> Outcome {
-  claim before Gateway.weigh(_, asked, _, _) {
+  claim before Gateway.request_weight(_, asked, _, _) {
     asked == balance and Gateway.request_token(_, balance, _, _, _) returned _
   }
 
-  claim before weighing.weigh(_, session, _) { was_paired(session) }
+  claim before weighing.weigh_once(_, session, _) { was_paired(session) }
   claim only_gains_paired(cache, old cache)
   claim is_outcome_of(balance, result) and not is_reused(result)
-  claim every Gateway.weigh(_, asked, _, _) returned weight {
+  claim every Gateway.request_weight(_, asked, _, _) returned weight {
     asked == balance and (not is_final(weight, settle_deadline) or has_weight(result, weight))
   }
 
   claim if result is :weighed(_, reading) { is_final(reading, settle_deadline) }
-  claim if settle_deadline is none { weighing.settle never called }
+  claim if settle_deadline is none { weighing.weigh_until_stable never called }
 
   session = Frozen.of(pairing.pair(lab.gateway, balance, lab.policy)) catch failure {
     return :not_paired(failure)
@@ -162,8 +168,8 @@ fn pair_and_weigh(
 // Without a settle deadline, the first weight will do.
 fn fetch_weight(lab: Lab, session: Session, settle_deadline: Duration?) -> Weighing {
   match settle_deadline {
-    none => weighing.ask(lab.gateway, session, lab.weighing_deadline)
-    some(limit) => weighing.settle(lab.gateway, session, lab.weighing_deadline, limit)
+    none => weighing.weigh_with_retries(lab.gateway, session, lab.weighing_deadline)
+    some(limit) => weighing.weigh_until_stable(lab.gateway, session, lab.weighing_deadline, limit)
   }
 }
 
@@ -172,11 +178,11 @@ fn is_token_spent(failure: NotWeighed) -> Bool { failure is :token_ran_out | :fa
 // Whether this weight or this reason came from weighing or pairing this very balance.
 spec fn is_outcome_of(balance: BalanceId, outcome: Outcome) -> Bool {
   match outcome {
-    :weighed(_, reading) => Gateway.weigh(_, balance, _, _) returned reading
-    :not_weighed(_, reason) => any weighing.ask(_, session, _, _) failed failure {
+    :weighed(_, reading) => Gateway.request_weight(_, balance, _, _) returned reading
+    :not_weighed(_, reason) => any weighing.weigh_with_retries(_, session, _, _) failed failure {
       session.balance == balance and failure == reason
     }
-      or any weighing.settle(_, session, _, _) failed failure {
+      or any weighing.weigh_until_stable(_, session, _, _) failed failure {
         session.balance == balance and failure == reason
       }
     :not_paired(reason) => pairing.pair(_, balance, _) failed reason

@@ -17,7 +17,7 @@ fn aged_session(gateway: Gateway, time_left: Duration) -> Session {
 
 test "a token is used up to its expiry less the margin" {
   with_gateway(gateway => {
-    expect weigh(gateway, aged_session(gateway, 5ms), 10s)
+    expect weigh_once(gateway, aged_session(gateway, 5ms), 10s)
       == Weighing { grams: "1.50", stable: true }
   })
 }
@@ -25,7 +25,7 @@ test "a token is used up to its expiry less the margin" {
 test "a token isn't sent from then on" {
   time_left = each(0s, -1ms, -10s, -1h)
   with_gateway(gateway => {
-    expect weigh(gateway, aged_session(gateway, time_left), 10s) fails :token_ran_out
+    expect weigh_once(gateway, aged_session(gateway, time_left), 10s) fails :token_ran_out
   })
 
   expect Peers.heard() == steps_of("B-1")
@@ -35,7 +35,7 @@ test "a slow connection can't carry a token past its time" {
   (time_left, connect_ms) = each((2s, 2001), (2s, 5000), (1us, 2))
   with_gateway(
     gateway => {
-      expect weigh(gateway, aged_session(gateway, time_left), 10s) fails :token_ran_out
+      expect weigh_once(gateway, aged_session(gateway, time_left), 10s) fails :token_ran_out
       _ = tasks.sleep(1m)
     },
     dials: List.filled(4, ConnectOutcome.delay(0)) + [:delay(connect_ms)],
@@ -46,7 +46,7 @@ test "a slow connection can't carry a token past its time" {
 test "a weighing has a deadline of its own" {
   Peers.quirks["B-1 weighing"] = [:late(10_001ms)]
   with_gateway(gateway => {
-    expect weigh(gateway, aged_session(gateway, 1m), 10s) fails :failed(:too_slow)
+    expect weigh_once(gateway, aged_session(gateway, 1m), 10s) fails :failed(:too_slow)
   })
 }
 
@@ -54,7 +54,7 @@ test "a token isn't sent again when its connection is lost" {
   Peers.quirks["B-1 weighing"] = [:hang_up]
   with_gateway(gateway => {
     session = pairing.pair(gateway, "B-1", policy)
-    expect weigh(gateway, session, 10s) fails :failed(:connection_lost)
+    expect weigh_once(gateway, session, 10s) fails :failed(:connection_lost)
     _ = tasks.sleep(1m)
   })
 
@@ -74,7 +74,7 @@ test "settling waits 500ms after each unstable weight, and ends at the first sta
   Peers.quirks["B-1 weighing"] = [wobble, :unstable("9.98", 300ms), :prompt, wobble]
   with_gateway(gateway => {
     (session, start) = (aged_session(gateway, 1m), Clock.monotonic())
-    expect settle(gateway, session, 10s, 10s) == stable
+    expect weigh_until_stable(gateway, session, 10s, 10s) == stable
     expect has_taken(start, 1300ms)
   })
 
@@ -86,7 +86,7 @@ test "no further ask starts after the settle deadline" {
   Peers.quirks["B-1 weighing"] = List.filled(expected, wobble)
   with_gateway(gateway => {
     (session, start) = (aged_session(gateway, 1m), Clock.monotonic())
-    expect settle(gateway, session, 10s, settle_deadline) fails :unsettled
+    expect weigh_until_stable(gateway, session, 10s, settle_deadline) fails :unsettled
     expect has_taken(start, settle_deadline)
   })
 
@@ -97,9 +97,9 @@ test "an ask that's under way at the settle deadline keeps its own, and counts" 
   Peers.quirks["B-1 weighing"] = [wobble, :late(9s), wobble, :late(11s), :unstable("9.98", 9s)]
   with_gateway(gateway => {
     session = aged_session(gateway, 1m)
-    expect settle(gateway, session, 10s, 1s) == stable
-    expect settle(gateway, session, 10s, 1s) fails :failed(:too_slow)
-    expect settle(gateway, session, 10s, 1s) fails :unsettled
+    expect weigh_until_stable(gateway, session, 10s, 1s) == stable
+    expect weigh_until_stable(gateway, session, 10s, 1s) fails :failed(:too_slow)
+    expect weigh_until_stable(gateway, session, 10s, 1s) fails :unsettled
   })
 
   expect Peers.count_of("B-1 weighing") == 5
@@ -113,7 +113,7 @@ test "between two asks, the earlier of the margin and the settle deadline is the
   )
   Peers.quirks["B-1 weighing"] = List.filled(3, wobble)
   with_gateway(gateway => {
-    expect settle(gateway, aged_session(gateway, time_left), 10s, 1300ms) fails reason
+    expect weigh_until_stable(gateway, aged_session(gateway, time_left), 10s, 1300ms) fails reason
   })
 
   expect Peers.count_of("B-1 weighing") == 3
@@ -122,7 +122,7 @@ test "between two asks, the earlier of the margin and the settle deadline is the
 test "a token isn't sent past its margin while settling" {
   Peers.quirks["B-1 weighing"] = [wobble, wobble]
   with_gateway(gateway => {
-    expect settle(gateway, aged_session(gateway, 800ms), 10s, 10s) fails :token_ran_out
+    expect weigh_until_stable(gateway, aged_session(gateway, 800ms), 10s, 10s) fails :token_ran_out
   })
 
   expect Peers.count_of("B-1 weighing") == 2
@@ -134,8 +134,8 @@ test "a weighing that's sent again has its whole deadline again" {
   Peers.quirks["B-1 weighing"] = [:busy(429, 60), :late(9997ms), :busy(429, 1), :late(10_001ms)]
   with_gateway(gateway => {
     session = aged_session(gateway, 10m)
-    expect ask(gateway, session, 10s) == stable
-    expect ask(gateway, session, 10s) fails :failed(:too_slow)
+    expect weigh_with_retries(gateway, session, 10s) == stable
+    expect weigh_with_retries(gateway, session, 10s) fails :failed(:too_slow)
   })
 
   expect Peers.count_of("B-1 weighing") == 4
@@ -146,7 +146,11 @@ test "a busy weighing with no retries left fails at once" {
   Peers.quirks["B-1 weighing"] = List.filled(3, Quirk.busy(503, 1)) + [:busy(429, 60)]
   with_gateway(gateway => {
     (session, start) = (aged_session(gateway, 10m), Clock.monotonic())
-    expect ask(gateway, session, 10s) fails :failed(:busy(Busy { status: 429, wait: 60s }))
+    expect weigh_with_retries(gateway, session, 10s) fails :failed(:busy(Busy {
+      status: 429,
+      wait: 60s,
+    }))
+
     expect has_taken(start, 3s)
   })
 
@@ -157,7 +161,7 @@ test "a token that reaches its margin during a wait isn't sent again, and the wa
   Peers.quirks["B-1 weighing"] = [:busy(503, 5)]
   with_gateway(gateway => {
     (session, start) = (aged_session(gateway, each(1s, 5s)), Clock.monotonic())
-    expect ask(gateway, session, 10s) fails :token_ran_out
+    expect weigh_with_retries(gateway, session, 10s) fails :token_ran_out
     expect has_taken(start, 5s)
   })
 
@@ -169,7 +173,7 @@ test "an interrupted wait is the reason, even if the token has run out by then" 
   with_gateway(gateway => {
     session = aged_session(gateway, 1s)
     tasks.cancel_when(
-      () => expect ask(gateway, session, 10s) fails :failed(:interrupted),
+      () => expect weigh_with_retries(gateway, session, 10s) fails :failed(:interrupted),
       () => _ = tasks.sleep(2s),
     )
   })
@@ -178,7 +182,9 @@ test "an interrupted wait is the reason, even if the token has run out by then" 
 test "each ask while settling has its own count of retries" {
   busy = List.filled(3, Quirk.busy(503, 1))
   Peers.quirks["B-1 weighing"] = busy + [wobble] + busy
-  with_gateway(gateway => expect settle(gateway, aged_session(gateway, 1m), 10s, 10s) == stable)
+  with_gateway(
+    gateway => expect weigh_until_stable(gateway, aged_session(gateway, 1m), 10s, 10s) == stable
+  )
   expect Peers.count_of("B-1 weighing") == 8
 }
 
@@ -186,7 +192,11 @@ test "a retry that would start after the settle deadline fails at once, whatever
   Peers.quirks["B-1 weighing"] = [wobble, :busy(503, 2)]
   with_gateway(gateway => {
     (session, start) = (aged_session(gateway, each(1s, 1m)), Clock.monotonic())
-    expect settle(gateway, session, 10s, 2500ms) fails :failed(:busy(Busy { status: 503, .. }))
+    expect weigh_until_stable(gateway, session, 10s, 2500ms) fails :failed(:busy(Busy {
+      status: 503,
+      ..,
+    }))
+
     expect has_taken(start, 500ms)
   })
 
@@ -195,5 +205,7 @@ test "a retry that would start after the settle deadline fails at once, whatever
 
 test "a retry that starts before the settle deadline keeps its own, and counts" {
   Peers.quirks["B-1 weighing"] = [:busy(503, 2), :late(9s)]
-  with_gateway(gateway => expect settle(gateway, aged_session(gateway, 1m), 10s, 2010ms) == stable)
+  with_gateway(
+    gateway => expect weigh_until_stable(gateway, aged_session(gateway, 1m), 10s, 2010ms) == stable
+  )
 }
