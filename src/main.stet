@@ -16,10 +16,11 @@ import ./busy { Retries }
 import ./gateway { Gateway }
 import ./input { Input }
 import ./interruption { PendingSignal, is_interrupted, was_interrupted }
+import ./lab { Lab }
 import ./pairing { Attempts, Deadlines, Policy, Session, was_paired }
 import ./report
 import ./requests { Requests }
-import ./rounds { Lab }
+import ./rounds
 import ./samples
 import ./token { Token }
 import ./token_cache { Capacity, TokenCache }

@@ -1,9 +1,9 @@
 // The CSV that's printed for samples. Each request has one record.
 import csv
 import time
+import ./lab { Outcome }
 import ./report { access_text, describe }
 import ./requests { Sample }
-import ./rounds { Outcome }
 
 pub const header = "time,balance,sample,grams,result\n"
 

@@ -1,8 +1,9 @@
 // What the technician reads after a round.
 import ./busy { Busy }
 import ./gateway { Problem, Weighing }
+import ./lab { Access, Outcome }
 import ./pairing { NotPaired }
-import ./rounds { Access, Outcome, Visit }
+import ./rounds { Visit }
 import ./weighing { NotWeighed }
 
 // Has a line for each balance, and then the totals.

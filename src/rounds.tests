@@ -4,8 +4,10 @@ import tasks
 import server/scenarios { Peers }
 import ./busy { Busy }
 import ./fake_lab { FakeLab, Quirk, policy, steps_of, with_gateway, wobble }
-import ./gateway { Problem }
-import ./pairing { Step }
+import ./gateway { Problem, Weighing }
+import ./lab { Access }
+import ./pairing { NotPaired, Step }
+import ./weighing { NotWeighed }
 
 with fake_net, Http = client.new_pool(quiet: true), Peers = FakeLab {}
 

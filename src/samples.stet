@@ -3,10 +3,11 @@ import io
 import tasks
 import web
 import ./interruption { is_interrupted, was_interrupted }
+import ./lab { Lab }
 import ./pairing { Session, was_paired }
 import ./records
 import ./requests { Request, Requests }
-import ./rounds { Lab }
+import ./rounds
 import ./token_cache { Capacity, TokenCache }
 
 pub data InputLost { cause: io.Error }
