@@ -2,6 +2,7 @@
 import fake_net
 import test_peers { with_peers }
 import server/scenarios { FakeResponse, PeerRequest, Peers }
+import ./balances { BalanceId }
 import ./gateway { Gateway }
 import ./pairing { Deadlines, Policy }
 
@@ -210,4 +211,39 @@ fn parse_request(message: Str) -> PeerRequest {
     body: body else "",
     at: Clock.now(),
   }
+}
+
+// Every weighing request followed its balance's completed pairing.
+pub fn expect_paired_before_weighed() {
+  expect before Peers.respond(request) {
+    if request.route is [_, _, balance, "weighing"] {
+      any Peers.respond(earlier) returned response {
+        earlier.route == ["POST", "balances", balance, "token"] and response.status == 200
+      }
+    }
+  }
+}
+
+// ## What generated tests draw from
+
+pub table Name | id: BalanceId {
+  first        | "B-1"
+  second       | "B-2"
+  third        | "B-3"
+}
+
+pub type Route = challenge | confirmation | code | token | weighing
+pub type Few = Int where 1 <= it <= 3
+
+pub table Trouble | quirk: Quirk {
+  prompt          | :prompt
+  slow            | :late(4s)
+  silent          | :late(1h)
+  expired         | :status(410)
+  refused         | :status(401)
+  broken          | :status(500)
+  not_done        | :served_as(201)
+  hang_up         | :hang_up
+  busy            | :busy(429, 0)
+  swamped         | :busy(503, 60)
 }

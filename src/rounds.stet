@@ -1,7 +1,7 @@
 // A round fetches one weighing from each balance on a list, and pairs those that need it.
 import ./balances { BalanceId }
 import ./gateway { Gateway }
-import ./lab { Lab, Mode, Outcome, has_weight, is_outcome_of, only_gains_paired }
+import ./lab { Lab, Outcome, has_weight, is_outcome_of, only_gains_paired }
 import ./pairing { was_paired }
 import ./token_cache { TokenCache }
 import ./weighing
@@ -65,30 +65,4 @@ pub fn run(lab: Lab, edit cache: TokenCache, list: [BalanceId]) -> List<Visit> {
   }
 
   visits
-}
-
-pub fn weigh_sample(
-  lab: Lab,
-  edit cache: TokenCache,
-  balance: BalanceId,
-  settle_deadline: Duration,
-) -> Outcome {
-  // A weight is a stable one that this balance gave during this call, and no stable one is lost.
-  claim is_outcome_of(balance, result)
-  claim if result is :weighed(_, reading) { reading.stable }
-  claim every Gateway.request_weight(_, asked, _, _) returned reading {
-    asked == balance and (not reading.stable or has_weight(result, reading))
-  }
-
-  claim before weighing.weigh_once(_, session, _) {
-    (old cache).holds(session) or was_paired(session)
-  }
-
-  claim only_gains_paired(cache, old cache)
-
-  // Nobody is sent to the display a second time, once a pairing has ended.
-  claim pairing.pair.calls.size <= 1
-
-  mode = Mode.stable_weight(settle_deadline)
-  lab.reuse_token(edit cache, balance, mode) else lab.pair_and_weigh(edit cache, balance, mode)
 }

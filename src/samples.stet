@@ -2,13 +2,15 @@
 import io
 import tasks
 import web
+import ./balances { BalanceId }
+import ./gateway { Gateway }
 import ./interruption { is_interrupted, was_interrupted }
-import ./lab { Lab }
+import ./lab { Lab, Mode, Outcome, has_weight, is_outcome_of, only_gains_paired }
 import ./pairing { Session, was_paired }
 import ./records
 import ./requests { Request, Requests }
-import ./rounds
 import ./token_cache { Capacity, TokenCache }
+import ./weighing
 
 pub data InputLost { cause: io.Error }
 
@@ -35,11 +37,11 @@ pub fn answer_all(
 
   // A record's outcome is from a weighing that began after its request was read.
   claim before print {
-    after next_request returned some(:sample(_)) { rounds.weigh_sample called }
+    after next_request returned some(:sample(_)) { weigh_sample called }
   }
 
   // A balance is only weighed for the request that was just read, and not once a record is lost.
-  claim before rounds.weigh_sample(_, _, balance, _) {
+  claim before weigh_sample(_, _, balance, _) {
     last next_request returned some(:sample(sample))
       and balance == sample.balance
       and print.calls.size == next_request.calls.size
@@ -49,7 +51,7 @@ pub fn answer_all(
   claim if succeeds {
     result
       == (next_request never returned some(:bad(_))
-        and every rounds.weigh_sample returned outcome { outcome is :weighed(_, _) })
+        and every weigh_sample returned outcome { outcome is :weighed(_, _) })
   }
 
   print(records.header)
@@ -61,7 +63,7 @@ pub fn answer_all(
 
     match request {
       :sample(sample) => {
-        outcome = rounds.weigh_sample(lab, edit cache, sample.balance, settle_deadline)
+        outcome = weigh_sample(lab, edit cache, sample.balance, settle_deadline)
         if outcome is not :weighed(_, _) { is_complete = false }
         print(records.of_sample(sample, outcome, Clock.now()))
       }
@@ -92,6 +94,32 @@ fn next_request(edit requests: Requests) -> Request? {
   if is_interrupted() { none } else { request }
 }
 
+pub fn weigh_sample(
+  lab: Lab,
+  edit cache: TokenCache,
+  balance: BalanceId,
+  settle_deadline: Duration,
+) -> Outcome {
+  // A weight is a stable one that this balance gave during this call, and no stable one is lost.
+  claim is_outcome_of(balance, result)
+  claim if result is :weighed(_, reading) { reading.stable }
+  claim every Gateway.request_weight(_, asked, _, _) returned reading {
+    asked == balance and (not reading.stable or has_weight(result, reading))
+  }
+
+  claim before weighing.weigh_once(_, session, _) {
+    (old cache).holds(session) or was_paired(session)
+  }
+
+  claim only_gains_paired(cache, old cache)
+
+  // Nobody is sent to the display a second time, once a pairing has ended.
+  claim pairing.pair.calls.size <= 1
+
+  mode = Mode.stable_weight(settle_deadline)
+  lab.reuse_token(edit cache, balance, mode) else lab.pair_and_weigh(edit cache, balance, mode)
+}
+
 // An interruption doesn't cut a record off.
 fn print(text: Str) {
   claim if succeeds { io.printed() == text.bytes }
@@ -101,7 +129,7 @@ fn print(text: Str) {
 
 spec fn is_record_of_latest(text: Str) -> Bool {
   last next_request returned some(request) and match request {
-    :sample(sample) => last rounds.weigh_sample(_, _, sample.balance, _) returned outcome
+    :sample(sample) => last weigh_sample(_, _, sample.balance, _) returned outcome
       and last records.of_sample(sample, outcome, _) returned made
       and made == text
     :bad(line_number) => text == records.of_bad_request(line_number)
