@@ -4,8 +4,9 @@ import json { Json }
 import tasks
 import web
 import ./balances { BalanceId }
-import ./busy { Busy, Retries, wait_out }
+import ./busy { Retries, wait_out }
 import ./interruption { is_interrupted, was_interrupted }
+import ./replies { Problem, decode, is_good, judge }
 import ./timing { time_until }
 import ./token { Token }
 
@@ -16,18 +17,6 @@ const max_body = 64 << 10  // in bytes
 pub type Gateway { url: Url, api: web.Client, pub readonly busy_retries: Retries }
   // A request's time limit doesn't cover the wait for its turn under a rate limit.
   claim @api.max_rate is none
-
-// Problems are printed, so none of them holds text from a reply, which might quote a token.
-pub type Problem =
-  | too_slow
-  | unknown_balance
-  | refused
-  | bad_status(u16)
-  | busy(Busy)
-  | bad_reply
-  | not_reached(LogLine)
-  | connection_lost
-  | interrupted
 
 pub data Unencrypted {}
 
@@ -266,7 +255,7 @@ fn Gateway.post(
   send(@api, path, call, due, may_be_pending)
 }
 
-// Any status but 200 is an error, apart from a 202 to a request that `may_be_pending`.
+// Sends one request, and returns its reply if that's a good one that came in time.
 fn send(
   api: web.Client,
   path: Url,
@@ -274,24 +263,42 @@ fn send(
   due: MonotonicTime,
   may_be_pending: Bool = false,
 ) -> web.Response {
-  // Nothing sleeps between the look at the clock and the request.
-  claim before web.Client.send(_, _, sent) { ends_at(sent, due) }
-  claim never uses tasks except [web.Client.send, is_interrupted]
-  claim before web.Client.send {
-    after is_interrupted returned _ { time_until(due) called }
-  }
-
+  // The request goes out as it was given, and only by way of the function that keeps it to `due`.
+  claim never uses web.Client.send except [send_in_time]
+  claim never uses tasks except [send_in_time]
+  claim before send_in_time(_, _, _, given) { given == due }
   claim before web.Client.send(client, asked, sent) {
     identical(client, web.Client { ..api, network: client.network })
       and asked == path
       and identical(sent.body, request.body)
   }
 
-  claim if succeeds {
-    last web.Client.send returned :response(response)
-      and is_good(response.status, may_be_pending)
-      and not response.truncated
-      and identical(result, response)
+  // A reply that comes in time is judged, and that verdict stands.
+  claim every send_in_time failed problem { fails problem }
+  claim after send_in_time returned _ { judge called }
+  claim before judge(judged, given) {
+    last send_in_time returned reply and identical(judged, reply) and given == may_be_pending
+  }
+
+  claim send_in_time.calls.size == 1
+  claim every judge failed problem { fails problem }
+  claim every judge returned response { succeeds and identical(result, response) }
+
+  judge(send_in_time(api, path, request, due), may_be_pending)
+}
+
+// Fails if the deadline or an interruption overtakes the request, and otherwise returns what came.
+fn send_in_time(
+  api: web.Client,
+  path: Url,
+  request: web.Request,
+  due: MonotonicTime,
+) -> web.SendResult {
+  // Nothing sleeps between the look at the clock and the request.
+  claim before web.Client.send(_, _, sent) { ends_at(sent, due) }
+  claim never uses tasks except [web.Client.send, is_interrupted]
+  claim before web.Client.send {
+    after is_interrupted returned _ { time_until(due) called }
   }
 
   // The clock is read after the reply. If it's past `due`, the reply is late whatever it says.
@@ -300,8 +307,6 @@ fn send(
     if was_interrupted() { fails Problem.interrupted } else { fails Problem.too_slow }
   }
 
-  claim after web.Client.send returned :timed_out { was_interrupted() or fails Problem.too_slow }
-
   // Nothing is sent after an interruption, and a request that it cuts short has no other reason.
   claim before web.Client.send { last is_interrupted() returned false }
   claim after web.Client.send returned _ { is_interrupted called }
@@ -309,95 +314,53 @@ fn send(
     fails Problem.interrupted
   }
 
-  claim if fails Problem.interrupted { was_interrupted() or web.Client.send returned :canceled(_) }
-
-  // The only problem that holds any text is for a request that wasn't sent, and so had no reply.
-  claim if fails Problem.not_reached(_) { last web.Client.send returned :not_sent(_) | :invalid(_) }
-
-  // A good reply that comes in time is accepted, even if the run has just been interrupted.
-  claim if last web.Client.send returned :response(response)
-      and is_good(response.status, may_be_pending)
-      and not response.truncated
-      and last time_until(due) returned left
-      and left >= 0s {
-    succeeds and identical(result, response)
+  // Anything else that comes in time is passed on. A response is, even after an interruption.
+  claim web.Client.send.calls.size <= 1
+  claim if fails Problem(problem) {
+    problem is :too_slow or (problem is :interrupted and was_interrupted())
   }
 
-  // An error that comes in time is known by its status, whatever becomes of the rest of the reply.
-  claim if last web.Client.send returned answer
-      and answer.status() is some(status)
-      and not is_good(status, may_be_pending)
+  claim if succeeds {
+    last web.Client.send returned reply and identical(result, reply)
+  }
+
+  claim if last web.Client.send returned reply
       and last time_until(due) returned left
       and left >= 0s
-      and not was_interrupted() {
-    if answer is :response(response) and Busy.of(response) is some(reply) {
-      fails Problem.busy(reply)
-    } else {
-      fails problem_of(status)
-    }
-  }
-
-  // Nothing else passes for a busy reply, so nothing else is retried.
-  claim if fails Problem.busy(found) {
-    last web.Client.send returned :response(response) and Busy.of(response) == some(found)
+      and (reply is :response(_) or not was_interrupted()) {
+    succeeds
   }
 
   if is_interrupted() { fail Problem.interrupted }
   time_limit = time_until(due)
   if time_limit <= 0s { fail Problem.too_slow }
 
-  // Without `:once`, the client takes a GET to be safe to repeat, token and all. Without
-  // `truncate_body`, an error whose body is damaged or too large would lose its Retry-After.
-  call = web.Request {
-    ..request,
-    timeout: time_limit,
-    effect: :once,
-    max_body,
-    truncate_body: true,
-  }
-
-  // On a connection that was kept alive, a close would lose this request, and an extra reply to an
-  // earlier one would pass for its own.
-  reply = web.Client { ..api, network: web.Network { reuse: :never } }.send(path, call)
+  reply = send_once(api, path, request, time_limit)
   is_late = time_until(due) < 0s
 
   // An interruption can look like any other failure, but it doesn't undo a reply that came in time.
   if is_interrupted() and (is_late or reply is not :response(_)) { fail Problem.interrupted }
   if is_late { fail Problem.too_slow }
-  if reply is :response(response) and Busy.of(response) is some(found) { fail Problem.busy(found) }
-  if reply.status() is some(status) and status != 200 and not (may_be_pending and status == 202) {
-    fail problem_of(status)
-  }
 
-  match take reply {
-    :response(response) => if response.truncated { fail Problem.bad_reply } else { response }
-    :timed_out | :not_sent(:timed_out) | :truncated(_, :timed_out | :stalled | :out_of_time) =>
-      fail Problem.too_slow
-    :not_sent(cause) => fail Problem.not_reached(cause.reason())
-    :invalid(_) => fail Problem.not_reached("the request can't be written as HTTP")
-    :too_large(_, _) => fail Problem.bad_reply
-    :lost(_) | :truncated(_, _) => fail Problem.connection_lost
-    :canceled(_) => fail Problem.interrupted
-  }
+  reply
+}
+
+fn send_once(
+  api: web.Client,
+  path: Url,
+  request: web.Request,
+  timeout: Duration,
+) -> web.SendResult {
+  // Without `:once`, the client takes a GET to be safe to repeat, token and all. Without
+  // `truncate_body`, an error whose body is damaged or too large would lose its Retry-After.
+  call = web.Request { ..request, timeout, effect: :once, max_body, truncate_body: true }
+
+  // On a connection that was kept alive, a close would lose this request, and an extra reply to an
+  // earlier one would pass for its own.
+  web.Client { ..api, network: web.Network { reuse: :never } }.send(path, call)
 }
 
 // Whether the clock has just shown time left before `due`, and the request is limited to that time.
 spec fn ends_at(request: web.Request, due: MonotonicTime) -> Bool {
   last time_until(due) returned left and left > 0s and request.timeout == left
-}
-
-spec fn is_good(status: u16, may_be_pending: Bool) -> Bool {
-  status == 200 or (may_be_pending and status == 202)
-}
-
-table problem_of(status: u16) -> Problem {
-  401 or 403        => :refused
-  404               => :unknown_balance
-  408 or 410 or 504 => :too_slow  // The gateway's own deadline passed before ours.
-  else              => :bad_status(status)
-}
-
-// A decoding error is dropped because it may quote the reply.
-fn decode<T: Json + Owned>(response: web.Response) -> T {
-  response.parse_json<T>() catch _ { fail Problem.bad_reply }
 }

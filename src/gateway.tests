@@ -3,6 +3,7 @@ import client
 import fake_net
 import sim
 import test_peers { Step, response_steps, with_peers }
+import ./busy { Busy }
 import ./timing { due_in }
 
 with fake_net, Http = client.new_pool(quiet: true)

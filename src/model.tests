@@ -8,9 +8,10 @@ import ./busy { Busy }
 import ./fake_lab {
   FakeLab, Few, Name, Route, Trouble, expect_paired_before_weighed, policy, with_gateway, wobble,
 }
-import ./gateway { Problem, Weighing }
+import ./gateway { Weighing }
 import ./lab { Access, Lab, Outcome }
 import ./pairing { NotPaired, Step }
+import ./replies { Problem }
 import ./rounds { Visit }
 import ./samples
 import ./token_cache { TokenCache }

@@ -2,8 +2,9 @@
 import codec
 import system { unquoted_line }
 import ./balances { BalanceId }
-import ./gateway { Code, Gateway, Problem }
+import ./gateway { Code, Gateway }
 import ./interruption { is_interrupted }
+import ./replies { Problem }
 import ./timing { due_in }
 import ./token { Token }
 

@@ -1,8 +1,9 @@
 // What the technician reads after a round.
 import ./busy { Busy }
-import ./gateway { Problem, Weighing }
+import ./gateway { Weighing }
 import ./lab { Access, Outcome }
 import ./pairing { NotPaired }
+import ./replies { Problem }
 import ./rounds { Visit }
 import ./weighing { NotWeighed }
 

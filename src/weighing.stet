@@ -6,8 +6,9 @@
 // - `weigh_until_stable` asks again after an unstable weight.
 import tasks
 import ./busy { wait_out }
-import ./gateway { Gateway, Problem, Weighing }
+import ./gateway { Gateway, Weighing }
 import ./pairing { Session }
+import ./replies { Problem }
 import ./timing { due_in, time_until }
 
 const settle_interval = 500ms
