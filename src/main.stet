@@ -4,26 +4,24 @@
 // With --samples, LIST is a stream of requests, and each gets a stable weight and a record.
 import cli
 import client
-import error
 import io
-import settings
 import sockets
 import tasks
 import unix
 import web
 import ./balances { BalanceId }
-import ./busy { Retries }
 import ./gateway { Gateway }
-import ./input { Input }
 import ./interruption { PendingSignal, is_interrupted, was_interrupted }
 import ./lab { Lab }
-import ./pairing { Attempts, Deadlines, Policy, Session, was_paired }
+import ./options { Options }
+import ./pairing { Session, was_paired }
 import ./report
 import ./requests { Requests }
 import ./rounds
 import ./samples
+import ./startup { configured_gateway, open_work }
 import ./token { Token }
-import ./token_cache { Capacity, TokenCache }
+import ./token_cache { TokenCache }
 import ./weighing
 
 // How long a signal leaves for the report, which only matters if output isn't being read. A log
@@ -105,77 +103,6 @@ claim before TokenCache.new(capacity) {
 
 // The list that's weighed is the one that was read.
 claim before rounds.run(_, _, list) { balances.parse_list returned list }
-
-// Pairs lab balances through the gateway at GATEWAY_URL, and fetches a weighing from each.
-data Options {
-  list: cli.FileOrDash,                   // the balances' names, one on each line
-  samples: Bool,                          // LIST has requests, NAME<tab>LABEL, to answer in CSV
-  rounds: Count = 1,                      // how many times to weigh the list
-  pause: Span = 60s,                      // the wait between rounds
-  attempts: Attempts = 3,                 // how many times a pairing may start
-  busy_retries: Retries = 3,              // how many times to resend a request to a busy gateway
-  margin: Span = 10s,                     // stop using a token this long before it expires
-  cache_size: Capacity = 256,             // the most tokens to keep
-  challenge_deadline: Deadline = 5s,      // for the gateway to give a challenge
-  confirmation_deadline: Deadline = 60s,  // for the balance to confirm it on its display
-  code_deadline: Deadline = 10s,          // for the exchange of codes
-  token_deadline: Deadline = 5s,          // for the gateway to give a token
-  weighing_deadline: Deadline = 10s,      // for a weighing
-  settle_deadline: Deadline = 10s,        // for a sample's weight to become stable
-} where not (samples and rounds > 1), "--samples can't be used with --rounds"
-
-Options is cli.Cli { list as "LIST" }
-
-type Count = Int where it >= 1
-type Span = Duration where it >= 0s, "can't be negative"
-type Deadline = Duration where it > 0s, "must be more than 0s"
-
-fn Options.policy(self) -> Policy {
-  deadlines = Deadlines {
-    challenge: @challenge_deadline,
-    confirmation: @confirmation_deadline,
-    code: @code_deadline,
-    token: @token_deadline,
-  }
-
-  Policy { deadlines, max_attempts: @attempts, safety_margin: @margin }
-}
-
-type CannotStart { reason: LogLine }
-
-fn configured_gateway(busy_retries: Retries) -> Gateway {
-  setting = settings.url("GATEWAY_URL") catch e { fail CannotStart { reason: "{e}" } }
-  url = setting else fail CannotStart { reason: "GATEWAY_URL isn't set" }
-  gateway.at(url, busy_retries) catch failure {
-    reason: LogLine = match failure {
-      gateway.Unencrypted(_) => "GATEWAY_URL has to be https, unless the gateway is on this machine"
-      error.Error(e) => "can't use GATEWAY_URL: {e}"
-    }
-
-    fail CannotStart { reason }
-  }
-}
-
-fn read_list(file: cli.FileOrDash) -> List<BalanceId> {
-  bytes = Input.open(file.path()).read_all() catch e { fail CannotStart { reason: "{e}" } }
-  text = bytes.utf8() else fail CannotStart { reason: "the list isn't UTF-8" }
-  list = balances.parse_list(text) catch e {
-    fail CannotStart { reason: "line {e.line_number} of the list isn't a balance's name" }
-  }
-
-  if list.is_empty() { fail CannotStart { reason: "the list names no balances" } }
-
-  list
-}
-
-type Work = list(List<BalanceId>) | requests(Requests)
-
-fn open_work(options: Options) -> Work {
-  claim if succeeds { (result is :requests(_)) == options.samples }
-
-  if not options.samples { return :list(read_list(options.list)) }
-  :requests(Requests.open(options.list.path()) catch e { fail CannotStart { reason: "{e}" } })
-}
 
 // Returns whether every weighing was fetched.
 fn weigh_all(lab: Lab, list: [BalanceId], options: Options) -> Bool {
