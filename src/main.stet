@@ -15,11 +15,9 @@ import ./interruption { PendingSignal, is_interrupted, was_interrupted }
 import ./lab { Lab }
 import ./options { Options }
 import ./pairing { Session, was_paired }
-import ./report
-import ./requests { Requests }
 import ./rounds
 import ./samples
-import ./startup { configured_gateway, open_work }
+import ./startup { Work, configured_gateway, open_work }
 import ./token { Token }
 import ./token_cache { TokenCache }
 import ./weighing
@@ -101,73 +99,29 @@ claim before TokenCache.new(capacity) {
     and any cli.read<Options> returned options { capacity == options.cache_size }
 }
 
+claim before rounds.weigh_all(_, _, _, round_count) {
+  any cli.read<Options> returned options { round_count == options.rounds }
+}
+
 // The list that's weighed is the one that was read.
 claim before rounds.run(_, _, list) { balances.parse_list returned list }
 
-// Returns whether every weighing was fetched.
-fn weigh_all(lab: Lab, list: [BalanceId], options: Options) -> Bool {
-  // Each round visits the whole list, and its report is written before the next one starts.
-  claim before rounds.run(_, _, visited) {
-    visited == list and io.write_stdout.calls.size == rounds.run.calls.size
-  }
-
-  claim before io.write_stdout(text) {
-    last rounds.run returned visits and text.ends_with(report.of_round(visits))
-  }
-
-  // Only an interruption stops the rounds early, and even then each one that began is reported.
-  claim before rounds.run { last is_interrupted() returned false }
-  claim if succeeds { io.write_stdout.calls.size == rounds.run.calls.size }
-  claim if succeeds {
-    io.write_stdout.calls.size == options.rounds or was_interrupted()
-  }
-
-  claim if succeeds {
-    result
-      == every rounds.run returned visits { visits.all(visit => visit.outcome is :weighed(_, _)) }
-  }
-
-  var cache = TokenCache.new(options.cache_size), is_complete = true
-  for round in 1..=options.rounds {
-    invariant every session: Session {
-      if cache.holds(session) { was_paired(session) }
-    }
-
-    if round > 1 { _ = tasks.sleep(options.pause) }
-    if is_interrupted() { break }
-
-    visits = rounds.run(lab, edit cache, list)
-    if visits.any(visit => visit.outcome is not :weighed(_, _)) { is_complete = false }
-
-    heading = if options.rounds > 1 { "Round {round} of {options.rounds}\n" } else { "" }
-    tasks.uncanceled(forever, () => io.write_stdout(heading + report.of_round(visits)))
-  }
-
-  is_complete
-}
-
 // Returns the exit code.
-fn weigh_and_report(lab: Lab, list: [BalanceId], options: Options) -> u8 {
-  is_complete = weigh_all(lab, list, options) catch e {
-    return io.report(3, "pair-balances: the report was lost: {e}")
+fn carry_out(lab: Lab, edit work: Work, options: Options) -> u8 {
+  // This is here to lead the proof of the rule that only --samples settles a weight.
+  claim before weighing.weigh_until_stable(_, _, _, given) {
+    old work is :requests(_) and given == options.settle_deadline
   }
 
-  if is_complete { 0 } else { 1 }
-}
-
-// Returns the exit code.
-fn weigh_and_record(lab: Lab, edit requests: Requests, options: Options) -> u8 {
-  claim before weighing.weigh_until_stable(_, _, _, given) { given == options.settle_deadline }
-
-  is_complete = samples.answer_all(
-    lab,
-    edit requests,
-    options.cache_size,
-    options.settle_deadline,
-  ) catch failure {
+  is_complete = match edit work {
+    :list(list) => rounds.weigh_all(lab, list, options.cache_size, options.rounds, options.pause)
+    :requests(requests) =>
+      samples.answer_all(lab, edit requests, options.cache_size, options.settle_deadline)
+  } catch failure {
+    output: LogLine = if options.samples { "a record" } else { "the report" }
     return match failure {
       samples.InputLost(e) => io.report(2, "pair-balances: {e.cause}")
-      io.Error(e) => io.report(3, "pair-balances: a record was lost: {e}")
+      io.Error(e) => io.report(3, "pair-balances: {output} was lost: {e}")
     }
   }
 
@@ -188,12 +142,7 @@ fn main() -> u8 {
   with Http = client.new_pool(quiet: true) {
     (exit_code, received) = sockets.until_signal(stop_signals, grace_period, () => {
       sockets.receive_signals(stop_signals, signals => {
-        with PendingSignal = interruption.Queued { signals } {
-          match edit work {
-            :list(list) => weigh_and_report(lab, list, options)
-            :requests(requests) => weigh_and_record(lab, edit requests, options)
-          }
-        }
+        with PendingSignal = interruption.Queued { signals } { carry_out(lab, edit work, options) }
       })
     })
 

@@ -1,13 +1,65 @@
 // A round fetches one weighing from each balance on a list, and pairs those that need it.
+import io
+import tasks
 import ./balances { BalanceId }
 import ./gateway { Gateway }
+import ./interruption { is_interrupted, was_interrupted }
 import ./lab { Lab, Outcome, has_weight, is_outcome_of, only_gains_paired }
-import ./pairing { was_paired }
-import ./token_cache { TokenCache }
+import ./pairing { Session, was_paired }
+import ./report
+import ./token_cache { Capacity, TokenCache }
 import ./weighing
 
 pub data Visit { balance: BalanceId, outcome: Outcome }
 
+// Runs the rounds, and prints the report of each. Returns whether every weighing was fetched.
+pub fn weigh_all(
+  lab: Lab,
+  list: [BalanceId],
+  cache_size: Capacity,
+  round_count: Int,
+  pause: Duration,
+) -> Bool {
+  // Each round visits the whole list, and its report is written before the next one starts.
+  claim before run(_, _, visited) {
+    visited == list and io.write_stdout.calls.size == run.calls.size
+  }
+
+  claim before io.write_stdout(text) {
+    last run returned visits and text.ends_with(report.of_round(visits))
+  }
+
+  // Only an interruption stops the rounds early, and even then each one that began is reported.
+  claim before run { last is_interrupted() returned false }
+  claim if succeeds { io.write_stdout.calls.size == run.calls.size }
+  claim if succeeds {
+    io.write_stdout.calls.size == round_count or was_interrupted()
+  }
+
+  claim if succeeds {
+    result == every run returned visits { visits.all(visit => visit.outcome is :weighed(_, _)) }
+  }
+
+  var cache = TokenCache.new(cache_size), is_complete = true
+  for round in 1..=round_count {
+    invariant every session: Session {
+      if cache.holds(session) { was_paired(session) }
+    }
+
+    if round > 1 { _ = tasks.sleep(pause) }
+    if is_interrupted() { break }
+
+    visits = run(lab, edit cache, list)
+    if visits.any(visit => visit.outcome is not :weighed(_, _)) { is_complete = false }
+
+    heading = if round_count > 1 { "Round {round} of {round_count}\n" } else { "" }
+    tasks.uncanceled(forever, () => io.write_stdout(heading + report.of_round(visits)))
+  }
+
+  is_complete
+}
+
+// Runs one round.
 pub fn run(lab: Lab, edit cache: TokenCache, list: [BalanceId]) -> List<Visit> {
   // The result has each balance once for each time that it's listed, in the list's order.
   claim result.size == list.size and every at, balance in list { result[at].balance == balance }
