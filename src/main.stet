@@ -5,28 +5,19 @@
 import cli
 import client
 import io
-import sockets
-import tasks
-import unix
 import web
-import ./balances { BalanceId }
+import ./balances
 import ./gateway { Gateway }
-import ./interruption { PendingSignal, is_interrupted, was_interrupted }
+import ./interruption { PendingSignal }
 import ./lab { Lab }
 import ./options { Options }
-import ./pairing { Session, was_paired }
+import ./pairing { was_paired }
 import ./rounds
 import ./samples
 import ./startup { Work, configured_gateway, open_work }
 import ./token { Token }
 import ./token_cache { TokenCache }
 import ./weighing
-
-// How long a signal leaves for the report, which only matters if output isn't being read. A log
-// line that nobody reads can block the program for about 7s, and the report has to outlast that.
-const grace_period = 10s
-
-const stop_signals: [unix.SignalKind] = [:int, :term]
 
 // The steps of pairing are only taken by `attempt`, whose claims put them in order.
 claim never uses Gateway.request_challenge except [pairing.attempt]
@@ -140,13 +131,8 @@ fn main() -> u8 {
 
   // The report gives each failure, so the HTTP client needn't log them too.
   with Http = client.new_pool(quiet: true) {
-    (exit_code, received) = sockets.until_signal(stop_signals, grace_period, () => {
-      sockets.receive_signals(stop_signals, signals => {
-        with PendingSignal = interruption.Queued { signals } { carry_out(lab, edit work, options) }
-      })
+    interruption.catch_signals(queued => {
+      with PendingSignal = queued { carry_out(lab, edit work, options) }
     })
-
-    if received is some(signal) { Signals.exit_with_signal(signal) }
-    exit_code
   }
 }
