@@ -2,13 +2,14 @@
 import cli
 import ./busy { Retries }
 import ./pairing { Attempts, Deadlines, Policy }
+import ./rounds { RoundCount }
 import ./token_cache { Capacity }
 
 // Pairs lab balances through the gateway at GATEWAY_URL, and fetches a weighing from each.
 pub data Options {
   list: cli.FileOrDash,                   // the balances' names, one on each line
   samples: Bool,                          // LIST has requests, NAME<tab>LABEL, to answer in CSV
-  rounds: Count = 1,                      // how many times to weigh the list
+  rounds: RoundCount = 1,                 // how many times to weigh the list
   pause: Span = 60s,                      // the wait between rounds
   attempts: Attempts = 3,                 // how many times a pairing may start
   busy_retries: Retries = 3,              // how many times to resend a request to a busy gateway
@@ -24,7 +25,6 @@ pub data Options {
 
 pub Options is cli.Cli { list as "LIST" }
 
-type Count = Int where it >= 1
 type Span = Duration where it >= 0s, "can't be negative"
 type Deadline = Duration where it > 0s, "must be more than 0s"
 

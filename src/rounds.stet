@@ -10,6 +10,7 @@ import ./report
 import ./token_cache { Capacity, TokenCache }
 import ./weighing
 
+pub type RoundCount = Int where it >= 1
 pub data Visit { balance: BalanceId, outcome: Outcome }
 
 // Runs the rounds, and prints the report of each. Returns whether every weighing was fetched.
@@ -17,7 +18,7 @@ pub fn weigh_all(
   lab: Lab,
   list: [BalanceId],
   cache_size: Capacity,
-  round_count: Int,
+  round_count: RoundCount,
   pause: Duration,
 ) -> Bool {
   // Each round visits the whole list, and its report is written before the next one starts.
