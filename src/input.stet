@@ -15,6 +15,8 @@ pub fn Input.open(path: Path?) -> Input {
 
   // This fails for a folder. `File.read_all` would settle for a new version that's half written.
   bytes = file.reader().read_all()
+
+  // An open file can be read a second time, which tells an overwrite from a harmless addition.
   if file.stat() != before and file.read_exact(0, bytes.size) != bytes { fail file.error(:changed) }
   :whole(Snapshot { bytes })
 }
@@ -24,6 +26,7 @@ fn stdin_in_order() -> Input {
   before = stat_of_stdin()
   if before?.kind is not some(:file) { return :stream(io.stdin()) }
 
+  // There's no `io.File` here to read a second time, so any change is refused, even an addition.
   bytes = io.read_stdin()
   if stat_of_stdin() != before { fail io.error("/dev/stdin", :changed) }
   :whole(Snapshot { bytes })
