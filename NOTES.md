@@ -49,8 +49,10 @@
   out or been refused never costs a live one its place.
 
 ### Replies
-- A body is too large once more than 64 KiB has arrived, whatever length it announces. That makes a
-  confirmation's 202 a reply that couldn't be read, as it does a 200.
+- A body is too large once more than 64 KiB has arrived, whatever length it announces, and the rest
+  isn't waited for. Such an error is judged by its status and `Retry-After`. Such a 200, or a
+  confirmation's 202, is a reply that couldn't be read. A body that stalls within the limit is a
+  missed deadline.
 - A busy reply's `Retry-After` counts even if its body is cut off.
 - A weight is printed with the digits that the balance gave. In a round, an unstable one is marked
   "(unstable)", and still counts as fetched. No other text from the gateway is ever printed.
@@ -69,3 +71,4 @@
   full standard error can delay the output by about 7s of those, and let one more request out.
 - A second Ctrl-C, 200ms or more after the first, ends the program without waiting for its report to
   be read. Any other signal ends it with no report.
+- A SIGINT that was ignored at start-up, as it is in a script's background job, stays ignored.
