@@ -81,8 +81,8 @@ claim never uses Token.appears_in except [Gateway.request_weight]
 // There's no other way to the gateway, so no request goes without a deadline.
 claim never uses network except [gateway.send]
 
-// Every request is for one of the five routes, so the rules above cover it. The next rule can't
-// show that, since it would let any function call `post`.
+// Every request is for one of the five routes, so the rules above cover it. The other rule on
+// `send` can't show that, since it lets any function call `post`.
 claim never uses gateway.send except [
   Gateway.request_challenge,
   Gateway.await_confirmation,
@@ -92,7 +92,7 @@ claim never uses gateway.send except [
 ]
 
 // Every request goes through `post` or `weigh_with_retries`, whose claims cover a busy reply. The
-// last rule can't show that, since it would let a step call `send` itself.
+// other rule on `send` can't show that, since it lets a step go around `post`.
 claim never uses gateway.send except [Gateway.post, Gateway.request_weight]
 claim never uses weighing.weigh_once except [weighing.weigh_with_retries]
 
